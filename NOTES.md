@@ -1,0 +1,15 @@
+# Notes
+
+## Open questions about the spec
+- **Does a merged node's handle survive?** The spec's "handles that survive edits, merging and splitting of nodes" can be read that way. Here the absorbed node counts as removed, so its handle is refused. The kept node's handle, and every edge's, still works.
+- **Do old handles work after compacting?** Here none does, even if its node or edge didn't move, so a handle that a program forgot to translate is refused every time and not just now and then.
+- **Are edges directed?** Yes, since the spec speaks of sources and targets.
+
+## Rules that must always hold
+1. A handle to something that I removed is always refused, even after its slot is reused or the graph is compacted.
+2. A handle keeps naming the same thing, with the value that I gave it, until I remove that thing or compact the graph.
+3. Every edge appears exactly once among its source's outgoing edges and once among its target's incoming ones, and nowhere else. No edge outlives either of its ends.
+4. Merging, splitting and subdividing never lose an edge, and move only the ends that I asked them to.
+5. A view that hides a node also hides its edges, and it shows everything else.
+6. Compacting loses nothing: its table leads from each handle that worked to the same thing, and from no other handle.
+7. A call that's refused changes nothing.
