@@ -1,0 +1,22 @@
+// The tokens that name a graph's nodes and edges, and the reasons that a call is refused.
+
+import ./storage/arena { Id }
+
+// Names a node. It can be copied, compared, sorted and used as a Map's key.
+pub type Node { internal id: Id }
+
+Node is Equal, Ordered
+
+Node is Shown {
+  fn text(self) -> Text { "node {@id.stamp}" }
+}
+
+pub type Refused = unknown_node(Node)
+
+Refused is Shown {
+  fn text(self) -> Text {
+    match self {
+      :unknown_node(node) => "{node} isn't in the graph"
+    }
+  }
+}
