@@ -1,0 +1,180 @@
+// Puts numbered members into numbered chains, each of which keeps its members in the order that
+// they joined it. A member is in one chain at most, and joins or leaves in constant time.
+//
+// A graph has one Chains for its outgoing edges and one for its incoming ones. There a chain's
+// number is a node's slot, and a member's is an edge's.
+
+type Link { chain: Size, previous: Size?, next: Size? }
+
+type Chain {
+  first: Size? = none,
+  last: Size? = none,
+  size: Size = 0,
+  members: ProofOnly<List<Size>> = proof_only([]),
+}
+
+pub type Chains { chains: List<Chain>, links: List<Link?> }
+  // A chain's ends and size agree with its members, of which it has none twice.
+  claim every chain in @chains {
+    chain.size == chain.members.size
+      and chain.first == chain.members.get(0)
+      and chain.last == chain.members.get(chain.members.size - 1)
+  }
+  claim every chain in @chains {
+    every j in 0..chain.members.size {
+      every i in 0..j { chain.members[i] != chain.members[j] }
+    }
+  }
+  // Each member links to its chain and its neighbors there, and nothing else has a link.
+  claim every number, chain in @chains {
+    every i, member in chain.members {
+      member < @links.size
+        and @links[member] is some(link)
+        and link.chain == number
+        and link.previous == chain.members.get(i - 1)
+        and link.next == chain.members.get(i + 1)
+    }
+  }
+  claim every member, slot in @links {
+    if slot is some(link) {
+      link.chain < @chains.size and @chains[link.chain].members.has(member)
+    }
+  }
+
+pub fn Chains.new() -> Chains {
+  claim every member: Size { result.chain_of(member) is none }
+
+  Chains { chains: [], links: [] }
+}
+
+pub spec fn Chains.members(self, chain: Size) -> [Size] {
+  if chain < @chains.size { @chains[chain].members } else { [] }
+}
+
+pub fn Chains.chain_of(self, member: Size) -> Size? { (try @links.get(member))?.chain }
+
+pub fn Chains.size(self, chain: Size) -> Size {
+  claim result == @members(chain).size
+
+  if chain < @chains.size { @chains[chain].size } else { 0 }
+}
+
+pub fn Chains.first(self, chain: Size) -> Size? {
+  claim result == @members(chain).get(0)
+  claim if result is some(member) {
+    @chain_of(member) == chain
+  } else {
+    every member: Size { @chain_of(member) != chain }
+  }
+
+  (try @chains.get(chain)).first
+}
+
+fn Chains.after(self, member: Size) -> Size? { (try (try @links.get(member))).next }
+
+// Adds a member at the end of a chain.
+pub fn Chains.push(edit self, chain: Size, member: Size) {
+  require @chain_of(member) is none
+  claim @chain_of(member) == chain
+  claim every other: Size {
+    other == member or @chain_of(other) == (old self).chain_of(other)
+  }
+
+  claim @members(chain) == (old self).members(chain) + [member]
+  claim every other: Size {
+    other == chain or @members(other) == (old self).members(other)
+  }
+
+  @chains.grow_to(chain + 1, Chain {})
+  @links.grow_to(member + 1, none)
+
+  edit ends = @chains[chain]
+  @links[member] = Link { chain, previous: ends.last, next: none }
+  if ends.last is some(last) {
+    link_at(edit @links, last).next = member
+  } else {
+    ends.first = member
+  }
+
+  ends.last = member
+  ends.size += 1
+  ends.members = proof_only(ends.members + [member])
+}
+
+// Takes a member out of its chain, and leaves the others in their order.
+pub fn Chains.remove(edit self, member: Size) {
+  require @chain_of(member) is not none
+  claim @chain_of(member) is none
+  claim every other: Size {
+    other == member or @chain_of(other) == (old self).chain_of(other)
+  }
+
+  claim every chain: Size {
+    @size(chain) == (old self).size(chain) - Int((old self).chain_of(member) == chain)
+  }
+
+  Link { chain, previous, next } = @links[member].take() else never
+  edit ends = @chains[chain]
+  spec was = ends.members
+  spec at = was.find(member) else 0
+  prove was[at] == member and previous == was.get(at - 1) and next == was.get(at + 1)
+
+  if previous is some(before) {
+    link_at(edit @links, before).next = next
+  } else {
+    ends.first = next
+  }
+
+  if next is some(after) {
+    link_at(edit @links, after).previous = previous
+  } else {
+    ends.last = previous
+  }
+
+  ends.size -= 1
+  ends.members = proof_only(was.without(at))
+  prove every i in 0..ends.members.size {
+    ends.members[i] == was[if i < at { i } else { i + 1 }]
+  }
+
+  prove every i, other in ends.members {
+    @links[other] is some(link) and link.next == ends.members.get(i + 1)
+  } by {
+    cases i < at - 1, i < at
+  }
+}
+
+fn link_at(links: [Link?], member: Size) -> edit Link { links[member] else never }
+
+// Goes along one chain, from its first member to its last.
+pub type Walk { chains: read Chains, at: Size?, pub readonly rest: ProofOnly<List<Size>> }
+  claim @at == @rest.get(0)
+  claim every i, member in @rest { @chains.after(member) == @rest.get(i + 1) }
+
+pub fn Chains.walk(self, chain: Size) -> Walk {
+  claim result.rest == @members(chain)
+
+  Walk { chains: self, at: @first(chain), rest: proof_only(@members(chain)) }
+}
+
+pub Walk is Iterator {
+  fn next(edit self) -> Size? {
+    claim if result is some(member) {
+      old @rest == [member] + @rest
+    } else {
+      old @rest == [] and @rest == []
+    }
+
+    member = try @at
+    @at = @chains.after(member)
+    @rest = proof_only(@rest[1..])
+    member
+  }
+}
+
+pub spec fn Walk.remaining(self) -> [Size] { @rest }
+
+// A member is in its own chain exactly once, and isn't in any other.
+pub proof fn each_is_listed_once(chains: Chains, chain: Size, member: Size) {
+  claim chains.members(chain).count_of(member) == Int(chains.chain_of(member) == chain)
+}

@@ -1,0 +1,23 @@
+type Number = Int where 0 <= it < 5
+type Step = push(Number, Number) | remove(Number)
+
+test "chains behave like plain lists" (steps: List<Step>) {
+  var chains = Chains.new(), lists = List.filled(5, List<Size>())
+  for step in steps {
+    match step {
+      :push(chain, member) => if not lists.any(list => list.has(member)) {
+        chains.push(chain, member)
+        lists[chain].push(member)
+      }
+      :remove(member) => if lists.any(list => list.has(member)) {
+        chains.remove(member)
+        for edit list in lists { list.retain(other => other != member) }
+      }
+    }
+
+    for chain, list in lists {
+      expect chains.walk(chain).list() == list and chains.size(chain) == list.size
+      expect list.all(member => chains.chain_of(member) == chain)
+    }
+  }
+}
