@@ -11,12 +11,22 @@ Node is Shown {
   fn text(self) -> Text { "node {@id.stamp}" }
 }
 
-pub type Refused = unknown_node(Node)
+// Names an edge, and can be used in the same ways as a Node.
+pub type Edge { internal id: Id }
+
+Edge is Equal, Ordered
+
+Edge is Shown {
+  fn text(self) -> Text { "edge {@id.stamp}" }
+}
+
+pub type Refused = unknown_node(Node) | unknown_edge(Edge)
 
 Refused is Shown {
   fn text(self) -> Text {
     match self {
       :unknown_node(node) => "{node} isn't in the graph"
+      :unknown_edge(edge) => "{edge} isn't in the graph"
     }
   }
 }

@@ -1,47 +1,144 @@
 // An editable directed multigraph of your own nodes and edges, with handles that survive edits.
+//
+// A call that's given a handle to something removed fails with a `Refused`, and changes nothing.
 
 pub module
 
+part parts/terms
+
 import ./handles
 import ./storage/arena { Arena }
+import ./storage/chains { Chains }
 
 pub type Node = handles.Node
+pub type Edge = handles.Edge
 pub type Refused = handles.Refused
 
-// A graph whose nodes each carry an N.
-pub type Graph<N: Owned> { node_arena: Arena<N> }
+// A graph whose nodes each carry an N, and whose edges each carry an E.
+pub type Graph<N: Owned, E: Owned> {
+  node_arena: Arena<N>,
+  edge_arena: Arena<E>,
+  // Each edge's slot is in the chain of its source's slot here, and of its target's below. Nothing
+  // else records an edge's ends, so they can't disagree with the nodes' lists.
+  by_source: Chains,
+  by_target: Chains,
+}
+  claim chains_every_edge(@by_source, @node_arena, @edge_arena)
+  claim chains_every_edge(@by_target, @node_arena, @edge_arena)
   // Once a handle has stopped working, nothing makes it work again.
-  claim every pub method except [node] {
-    every node: Node {
-      if (old self).has_retired_node(node) { @has_retired_node(node) }
-    }
-  }
+  claim every pub method except [node, edge] { @revives_nothing(old self) }
 
-pub fn Graph.new() -> Graph<N> {
-  claim result.node_count() == 0
+pub fn Graph.new() -> Graph<N, E> {
+  claim result.node_count() == 0 and result.edge_count() == 0
   claim every node: Node { not result.has_node(node) }
 
-  Graph { node_arena: Arena.new() }
+  Graph {
+    node_arena: Arena.new(),
+    edge_arena: Arena.new(),
+    by_source: Chains.new(),
+    by_target: Chains.new(),
+  }
 }
 
 pub fn Graph.node_count(self) -> Size { @node_arena.size() }
+pub fn Graph.edge_count(self) -> Size { @edge_arena.size() }
 
 pub fn Graph.has_node(self, node: Node) -> Bool { @node_arena.has(node.id) }
+pub fn Graph.has_edge(self, edge: Edge) -> Bool { @edge_arena.has(edge.id) }
 
 // Returns a node's value, and not a copy, so `graph.node(handle).x += 1` changes it in place.
 pub fn Graph.node(self, node: Node) -> edit N fails Refused {
   @node_arena.get(node.id) else fail :unknown_node(node)
 }
 
+// Returns an edge's value, which can be changed in place too.
+pub fn Graph.edge(self, edge: Edge) -> edit E fails Refused {
+  @edge_arena.get(edge.id) else fail :unknown_edge(edge)
+}
+
+pub fn Graph.source(self, edge: Edge) -> Node fails Refused {
+  claim fails == not @has_edge(edge)
+  claim if succeeds { result == @source_of(edge) and @has_node(result) }
+
+  @check_edge(edge)
+  @end_at(@by_source, edge.id.slot) else panic("every edge has a source")
+}
+
+pub fn Graph.target(self, edge: Edge) -> Node fails Refused {
+  claim fails == not @has_edge(edge)
+  claim if succeeds { result == @target_of(edge) and @has_node(result) }
+
+  @check_edge(edge)
+  @end_at(@by_target, edge.id.slot) else panic("every edge has a target")
+}
+
+// The number of edges that leave a node. A loop counts both here and in `in_degree`.
+pub fn Graph.out_degree(self, node: Node) -> Size fails Refused {
+  claim fails == not @has_node(node)
+
+  @check_node(node)
+  @by_source.size(node.id.slot)
+}
+
+// The number of edges that arrive at a node.
+pub fn Graph.in_degree(self, node: Node) -> Size fails Refused {
+  claim fails == not @has_node(node)
+
+  @check_node(node)
+  @by_target.size(node.id.slot)
+}
+
 pub fn Graph.add_node(edit self, take value: N) -> Node {
   claim not (old self).has_node(result) and identical(@node_value(result), some(value))
   claim @node_count() == (old self).node_count() + 1
   claim every other: Node { other == result or @keeps_node(old self, other) }
+  claim @keeps_every_edge(old self)
 
   Node { id: @node_arena.add(value) }
 }
 
-// Removes a node, and returns its value.
+// Adds an edge, even if it's a loop or the nodes have an edge between them already.
+pub fn Graph.add_edge(edit self, source: Node, target: Node, take value: E) -> Edge fails Refused {
+  claim succeeds == ((old self).has_node(source) and (old self).has_node(target))
+  claim if fails { identical(self, old self) }
+  claim if succeeds {
+    not (old self).has_edge(result)
+      and identical(@edge_value(result), some(value))
+      and @runs(result, source, target)
+      and @edge_count() == (old self).edge_count() + 1
+      and every other: Edge { other == result or @keeps_edge(old self, other) }
+  }
+
+  claim @keeps_every_node(old self)
+
+  @check_node(source)
+  @check_node(target)
+  id = @edge_arena.add(value)
+  @by_source.push(source.id.slot, id.slot)
+  @by_target.push(target.id.slot, id.slot)
+  Edge { id }
+}
+
+// Removes an edge, and returns its value.
+pub fn Graph.remove_edge(edit self, edge: Edge) -> E fails Refused {
+  claim fails == not (old self).has_edge(edge)
+  claim if fails { identical(self, old self) }
+  claim if succeeds {
+    identical(some(result), (old self).edge_value(edge))
+      and @has_retired_edge(edge)
+      and @edge_count() == (old self).edge_count() - 1
+  }
+
+  claim every other: Edge { other == edge or @keeps_edge(old self, other) }
+  claim @keeps_every_node(old self)
+
+  @check_edge(edge)
+  @by_source.remove(edge.id.slot)
+  @by_target.remove(edge.id.slot)
+  @edge_arena.remove(edge.id)
+}
+
+// Removes a node along with its edges, and returns the node's value.
 pub fn Graph.remove_node(edit self, node: Node) -> N fails Refused {
   claim fails == not (old self).has_node(node)
   claim if fails { identical(self, old self) }
@@ -52,8 +149,26 @@ pub fn Graph.remove_node(edit self, node: Node) -> N fails Refused {
   }
 
   claim every other: Node { other == node or @keeps_node(old self, other) }
+  claim every edge: Edge {
+    if (old self).touches(edge, node) {
+      @has_retired_edge(edge)
+    } else {
+      @keeps_edge(old self, edge)
+    }
+  }
 
   @check_node(node)
+  while @any_edge_at(node) is some(edge) {
+    invariant @keeps_every_node(old self) and @revives_nothing(old self)
+    invariant every other: Edge {
+      @keeps_edge(old self, other) or ((old self).touches(other, node) and @has_retired_edge(other))
+    }
+
+    decreases @edge_count()
+
+    _ = @remove_edge(edge)
+  }
+
   @node_arena.remove(node.id)
 }
 
@@ -61,14 +176,18 @@ fn Graph.check_node(self, node: Node) fails Refused {
   if not @has_node(node) { fail :unknown_node(node) }
 }
 
-// The claims are written in terms of these definitions, which are never compiled.
+fn Graph.check_edge(self, edge: Edge) fails Refused {
+  if not @has_edge(edge) { fail :unknown_edge(edge) }
+}
 
-pub spec fn Graph.node_value(self, node: Node) -> N? { @node_arena.get(node.id) }
+fn Graph.node_at(self, slot: Size) -> Node? { Node { id: try @node_arena.id_at(slot) } }
+fn Graph.edge_at(self, slot: Size) -> Edge? { Edge { id: try @edge_arena.id_at(slot) } }
 
-// Whether a handle is refused, and is too old for the graph to issue from now on.
-pub spec fn Graph.has_retired_node(self, node: Node) -> Bool { @node_arena.has_retired(node.id) }
+// The source or the target of the edge in a slot, according to which chains are given.
+fn Graph.end_at(self, ends: Chains, slot: Size) -> Node? { @node_at(try ends.chain_of(slot)) }
 
-// Whether a handle names the same value as it did before, or is still refused.
-pub spec fn Graph.keeps_node(self, before: Graph<N>, node: Node) -> Bool {
-  identical(@node_value(node), before.node_value(node))
+// One of the edges that leave a node or arrive at it, if there are any.
+fn Graph.any_edge_at(self, node: Node) -> Edge? {
+  slot = @by_source.first(node.id.slot) else @by_target.first(node.id.slot)
+  @edge_at(try slot)
 }

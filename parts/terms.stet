@@ -1,0 +1,73 @@
+// The terms that the graph's claims are written in. None of this is compiled.
+
+part of stablegraph
+
+// These four say all that a handle stands for. Each is none for a handle that's refused.
+
+pub spec fn Graph.node_value(self, node: Node) -> N? { @node_arena.get(node.id) }
+pub spec fn Graph.edge_value(self, edge: Edge) -> E? { @edge_arena.get(edge.id) }
+
+pub spec fn Graph.source_of(self, edge: Edge) -> Node? {
+  if @has_edge(edge) { @end_at(@by_source, edge.id.slot) } else { none }
+}
+
+pub spec fn Graph.target_of(self, edge: Edge) -> Node? {
+  if @has_edge(edge) { @end_at(@by_target, edge.id.slot) } else { none }
+}
+
+pub spec fn Graph.runs(self, edge: Edge, source: Node, target: Node) -> Bool {
+  @source_of(edge) == source and @target_of(edge) == target
+}
+
+pub spec fn Graph.touches(self, edge: Edge, node: Node) -> Bool {
+  @source_of(edge) == node or @target_of(edge) == node
+}
+
+// Whether a handle is refused, and is too old for the graph to issue from now on.
+pub spec fn Graph.has_retired_node(self, node: Node) -> Bool { @node_arena.has_retired(node.id) }
+pub spec fn Graph.has_retired_edge(self, edge: Edge) -> Bool { @edge_arena.has_retired(edge.id) }
+
+// The rest of the public terms compare a graph with what it was before an edit.
+
+pub spec fn Graph.revives_nothing(self, before: Graph<N, E>) -> Bool {
+  (every node: Node {
+    if before.has_retired_node(node) { @has_retired_node(node) }
+  })
+    and every edge: Edge {
+      if before.has_retired_edge(edge) { @has_retired_edge(edge) }
+    }
+}
+
+// Whether a handle names the same value as it did, or is still refused.
+pub spec fn Graph.keeps_node(self, before: Graph<N, E>, node: Node) -> Bool {
+  identical(@node_value(node), before.node_value(node))
+}
+
+// Whether a handle names the same value between the same nodes, or is still refused.
+pub spec fn Graph.keeps_edge(self, before: Graph<N, E>, edge: Edge) -> Bool {
+  identical(@edge_value(edge), before.edge_value(edge))
+    and @source_of(edge) == before.source_of(edge)
+    and @target_of(edge) == before.target_of(edge)
+}
+
+pub spec fn Graph.keeps_every_node(self, before: Graph<N, E>) -> Bool {
+  @node_count() == before.node_count() and every node: Node { @keeps_node(before, node) }
+}
+
+pub spec fn Graph.keeps_every_edge(self, before: Graph<N, E>) -> Bool {
+  @edge_count() == before.edge_count() and every edge: Edge { @keeps_edge(before, edge) }
+}
+
+// Whether every edge is in the chain of a node that exists, and the chains hold nothing else.
+spec fn chains_every_edge<N: Owned, E: Owned>(
+  ends: Chains,
+  nodes: Arena<N>,
+  edges: Arena<E>,
+) -> Bool {
+  every slot: Size {
+    match ends.chain_of(slot) {
+      some(chain) => edges.id_at(slot) is not none and nodes.id_at(chain) is not none
+      none => edges.id_at(slot) is none
+    }
+  }
+}
