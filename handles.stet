@@ -20,6 +20,9 @@ Edge is Shown {
   fn text(self) -> Text { "edge {@id.stamp}" }
 }
 
+// An edge along with its ends, as a loop over edges gives it.
+pub data Arrow { edge: Edge, source: Node, target: Node }
+
 pub type Refused = unknown_node(Node) | unknown_edge(Edge)
 
 Refused is Shown {

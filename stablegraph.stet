@@ -4,14 +4,15 @@
 
 pub module
 
-part parts/terms
+part parts/terms, parts/listing
 
 import ./handles
 import ./storage/arena { Arena }
-import ./storage/chains { Chains }
+import ./storage/chains { Chains, Walk }
 
 pub type Node = handles.Node
 pub type Edge = handles.Edge
+pub type Arrow = handles.Arrow
 pub type Refused = handles.Refused
 
 // A graph whose nodes each carry an N, and whose edges each carry an E.

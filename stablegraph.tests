@@ -72,3 +72,33 @@ test "a refusal says which handle it's about" {
   expect "{Refused.unknown_node(pump)}" == "node 0 isn't in the graph"
   expect "{Refused.unknown_edge(bypass)}" == "edge 0 isn't in the graph"
 }
+
+test "a node lists its edges in the order that they were attached, and a loop on both sides" {
+  var graph = Graph<Text, Int>.new()
+  pump = graph.add_node("pump")
+  tank = graph.add_node("tank")
+  first = graph.add_edge(pump, tank, 1)
+  bypass = graph.add_edge(pump, pump, 2)
+  _ = graph.add_edge(pump, tank, 3)
+  _ = graph.remove_edge(first)
+  _ = graph.add_edge(pump, tank, 4)
+
+  expect graph.outgoing(pump).map(arrow => graph.edge(arrow.edge)) == [2, 3, 4]
+  expect graph.incoming(tank).map(arrow => graph.edge(arrow.edge)) == [3, 4]
+  expect graph.incoming(pump).list() == [Arrow { edge: bypass, source: pump, target: pump }]
+  expect graph.outgoing(tank).count() == 0
+}
+
+test "the lists of all nodes and edges skip what was removed" {
+  var graph = Graph<Text, Int>.new()
+  expect graph.nodes().count() == 0 and graph.edges().count() == 0
+  [pump, valve, tank] = ["pump", "valve", "tank"].map(name => graph.add_node(name)) else never
+  _ = graph.add_edge(pump, valve, 1)
+  pipe = graph.add_edge(pump, tank, 2)
+  _ = graph.remove_node(valve)
+
+  expect graph.nodes().list() == [pump, tank]
+  expect graph.edges().list() == [Arrow { edge: pipe, source: pump, target: tank }]
+  expect graph.outgoing(valve) fails :unknown_node(valve)
+  expect graph.incoming(valve) fails :unknown_node(valve)
+}

@@ -19,6 +19,10 @@ pub spec fn Graph.runs(self, edge: Edge, source: Node, target: Node) -> Bool {
   @source_of(edge) == source and @target_of(edge) == target
 }
 
+pub spec fn Graph.has_arrow(self, arrow: Arrow) -> Bool {
+  @runs(arrow.edge, arrow.source, arrow.target)
+}
+
 pub spec fn Graph.touches(self, edge: Edge, node: Node) -> Bool {
   @source_of(edge) == node or @target_of(edge) == node
 }

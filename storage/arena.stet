@@ -40,6 +40,20 @@ pub fn Arena.id_at(self, slot: Size) -> Id? {
   Id { slot, stamp: entry.stamp }
 }
 
+// The id in the first slot that's in use, at or after this one.
+pub fn Arena.first_from(self, start: Size) -> Id? {
+  claim if result is some(id) { id.slot >= start and @has(id) }
+  claim every slot: Size {
+    if slot >= start and @id_at(slot) is not none { result is some(id) and id.slot <= slot }
+  }
+
+  for slot in start..@slots.size {
+    if @id_at(slot) is some(id) { return id }
+  }
+
+  none
+}
+
 pub fn Arena.has(self, id: Id) -> Bool { @id_at(id.slot) == id }
 
 pub fn Arena.get(self, id: Id) -> edit T? {

@@ -150,9 +150,13 @@ fn link_at(links: [Link?], member: Size) -> edit Link { links[member] else never
 pub type Walk { chains: read Chains, at: Size?, pub readonly rest: ProofOnly<List<Size>> }
   claim @at == @rest.get(0)
   claim every i, member in @rest { @chains.after(member) == @rest.get(i + 1) }
+  claim every j in 0..@rest.size {
+    every i in 0..j { @rest[i] != @rest[j] }
+  }
 
 pub fn Chains.walk(self, chain: Size) -> Walk {
   claim result.rest == @members(chain)
+  claim every member: Size { result.rest.has(member) == (@chain_of(member) == chain) }
 
   Walk { chains: self, at: @first(chain), rest: proof_only(@members(chain)) }
 }
@@ -160,7 +164,7 @@ pub fn Chains.walk(self, chain: Size) -> Walk {
 pub Walk is Iterator {
   fn next(edit self) -> Size? {
     claim if result is some(member) {
-      old @rest == [member] + @rest
+      old @rest == [member] + @rest and not @rest.has(member)
     } else {
       old @rest == [] and @rest == []
     }
