@@ -1,0 +1,173 @@
+// A slow, plain graph that's written from the spec, and the steps that run on it and the real one.
+
+import random
+import stablegraph { Arrow, Edge, Graph, Node }
+
+// The two times say when each end was attached, which sets the order of a node's lists.
+pub data PlainEdge { source: Node, target: Node, value: Int, left_at: Int, arrived_at: Int }
+
+pub data Trial {
+  graph: Graph<Int, Int> = Graph.new(),
+  nodes: Map<Node, Int> = Map(),
+  edges: Map<Edge, PlainEdge> = Map(),
+  // Every handle that was ever issued, including those that must now be refused.
+  issued_nodes: List<Node> = [],
+  issued_edges: List<Edge> = [],
+  clock: Int = 0,
+}
+
+// Chooses a handle. One pick in eight is from all that were ever issued, and so is often stale.
+pub type Pick = u8
+
+pub type Step =
+  | add_node
+  | add_edge(Pick, Pick)
+  | remove_node(Pick)
+  | remove_edge(Pick)
+  | change_values(Pick, Pick)
+
+pub fn Trial.apply(edit self, step: Step) {
+  match step {
+    :add_node => @add_node()
+    :add_edge(source, target) => @add_edge(@node(source) else return, @node(target) else return)
+    :remove_node(node) => @remove_node(@node(node) else return)
+    :remove_edge(edge) => @remove_edge(@edge(edge) else return)
+    :change_values(node, edge) => @change_values(@node(node) else return, @edge(edge) else return)
+  }
+}
+
+// Generated lists of steps are short, and remove as often as they add. These let a graph grow.
+pub fn random_step(edit rng: random.Rng) -> Step {
+  first = u8(rng.below(256))
+  second = u8(rng.below(256))
+  match rng.below(16) {
+    0..=2 => :add_node
+    3 => :remove_node(first)
+    4 => :remove_edge(first)
+    5 => :change_values(first, second)
+    else => :add_edge(first, second)
+  }
+}
+
+pub fn Trial.node(self, pick: Pick) -> Node? { choose(@nodes.keys(), @issued_nodes, pick) }
+pub fn Trial.edge(self, pick: Pick) -> Edge? { choose(@edges.keys(), @issued_edges, pick) }
+
+fn choose<T: Copy>(live: [T], issued: [T], pick: Pick) -> T? {
+  handles = if pick % 8 == 7 { issued } else { live }
+  if handles.is_empty() { none } else { handles[Int(pick) % handles.size] }
+}
+
+// A number that's new each time, for use as a value or a time.
+fn Trial.tick(edit self) -> Int {
+  @clock += 1
+  @clock
+}
+
+fn Trial.note_node(edit self, node: Node, value: Int) {
+  expect not @issued_nodes.has(node)
+  @issued_nodes.push(node)
+  @nodes[node] = value
+}
+
+fn Trial.note_edge(edit self, edge: Edge, plain: PlainEdge) {
+  expect not @issued_edges.has(edge)
+  @issued_edges.push(edge)
+  @edges[edge] = plain
+}
+
+fn Trial.add_node(edit self) {
+  value = @tick()
+  node = @graph.add_node(value)
+  @note_node(node, value)
+}
+
+fn Trial.add_edge(edit self, source: Node, target: Node) {
+  value = @tick()
+  if [source, target].first_where(node => not @nodes.has(node)) is some(stale) {
+    expect @graph.add_edge(source, target, value) fails :unknown_node(stale)
+    return
+  }
+
+  edge = @graph.add_edge(source, target, value)
+  @note_edge(edge, PlainEdge { source, target, value, left_at: value, arrived_at: value })
+}
+
+fn Trial.remove_node(edit self, node: Node) {
+  value = @nodes.swap_remove(node) else {
+    expect @graph.remove_node(node) fails :unknown_node(node)
+    return
+  }
+
+  expect @graph.remove_node(node) == value
+  @edges.retain((_, plain) => plain.source != node and plain.target != node)
+}
+
+fn Trial.remove_edge(edit self, edge: Edge) {
+  plain = @edges.swap_remove(edge) else {
+    expect @graph.remove_edge(edge) fails :unknown_edge(edge)
+    return
+  }
+
+  expect @graph.remove_edge(edge) == plain.value
+}
+
+fn Trial.change_values(edit self, node: Node, edge: Edge) {
+  value = @tick()
+  if @nodes.has(node) {
+    @graph.node(node) = value
+    @nodes[node] = value
+  }
+
+  if @edges.has(edge) {
+    @graph.edge(edge) = value
+    @edges[edge].value = value
+  }
+}
+
+pub fn Trial.arrows(self) -> List<Arrow> {
+  @edges.map((edge, plain) => Arrow { edge, source: plain.source, target: plain.target })
+}
+
+pub fn Trial.outgoing(self, node: Node) -> List<Arrow> {
+  @arrows().filter(arrow => arrow.source == node).sorted_by(arrow => @edges[arrow.edge].left_at)
+}
+
+pub fn Trial.incoming(self, node: Node) -> List<Arrow> {
+  @arrows().filter(arrow => arrow.target == node).sorted_by(arrow => @edges[arrow.edge].arrived_at)
+}
+
+// Asks the graph everything that it can answer, of every handle that it ever issued.
+pub fn Trial.expect_agreement(self) {
+  expect @graph.node_count() == @nodes.size and @graph.edge_count() == @edges.size
+  expect @graph.nodes().list() == @nodes.keys().sorted()
+  expect @graph.edges().list() == @arrows().sorted_by(arrow => arrow.edge)
+
+  for node in @issued_nodes {
+    expect @graph.has_node(node) == @nodes.has(node)
+    if @nodes.get(node) is some(value) {
+      outgoing = @outgoing(node)
+      incoming = @incoming(node)
+      expect @graph.node(node) == value
+      expect @graph.outgoing(node).list() == outgoing and @graph.out_degree(node) == outgoing.size
+      expect @graph.incoming(node).list() == incoming and @graph.in_degree(node) == incoming.size
+    } else {
+      expect @graph.node(node) fails :unknown_node(node)
+      expect @graph.outgoing(node) fails :unknown_node(node)
+      expect @graph.incoming(node) fails :unknown_node(node)
+      expect @graph.out_degree(node) fails :unknown_node(node)
+      expect @graph.in_degree(node) fails :unknown_node(node)
+    }
+  }
+
+  for edge in @issued_edges {
+    expect @graph.has_edge(edge) == @edges.has(edge)
+    if @edges.get(edge) is some(plain) {
+      expect @graph.edge(edge) == plain.value
+      expect @graph.source(edge) == plain.source and @graph.target(edge) == plain.target
+    } else {
+      expect @graph.edge(edge) fails :unknown_edge(edge)
+      expect @graph.source(edge) fails :unknown_edge(edge)
+      expect @graph.target(edge) fails :unknown_edge(edge)
+    }
+  }
+}
