@@ -23,13 +23,14 @@ Edge is Shown {
 // An edge along with its ends, as a loop over edges gives it.
 pub data Arrow { edge: Edge, source: Node, target: Node }
 
-pub type Refused = unknown_node(Node) | unknown_edge(Edge)
+pub type Refused = unknown_node(Node) | unknown_edge(Edge) | merge_with_itself(Node)
 
 Refused is Shown {
   fn text(self) -> Text {
     match self {
       :unknown_node(node) => "{node} isn't in the graph"
       :unknown_edge(edge) => "{edge} isn't in the graph"
+      :merge_with_itself(node) => "{node} can't be merged with itself"
     }
   }
 }

@@ -4,7 +4,7 @@
 
 pub module
 
-part parts/terms, parts/listing
+part parts/terms, parts/listing, parts/rewiring
 
 import ./handles
 import ./storage/arena { Arena }

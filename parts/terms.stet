@@ -62,6 +62,12 @@ pub spec fn Graph.keeps_every_edge(self, before: Graph<N, E>) -> Bool {
   @edge_count() == before.edge_count() and every edge: Edge { @keeps_edge(before, edge) }
 }
 
+// Whether there are the same edges with the same values, wherever they now run.
+pub spec fn Graph.keeps_edge_values(self, before: Graph<N, E>) -> Bool {
+  @edge_count() == before.edge_count()
+    and every edge: Edge { identical(@edge_value(edge), before.edge_value(edge)) }
+}
+
 // Whether every edge is in the chain of a node that exists, and the chains hold nothing else.
 spec fn chains_every_edge<N: Owned, E: Owned>(
   ends: Chains,

@@ -144,6 +144,40 @@ pub fn Chains.remove(edit self, member: Size) {
   }
 }
 
+// Moves a member to the end of another chain. If it's in that chain already, it keeps its place.
+pub fn Chains.move_to(edit self, chain: Size, member: Size) {
+  require @chain_of(member) is not none
+  claim @chain_of(member) == chain
+  claim every other: Size {
+    other == member or @chain_of(other) == (old self).chain_of(other)
+  }
+
+  if @chain_of(member) == chain { return }
+  @remove(member)
+  @push(chain, member)
+}
+
+// Moves every member of one chain to the end of another, in their order.
+pub fn Chains.move_all(edit self, from: Size, to: Size) {
+  require from != to
+  claim every member: Size {
+    @chain_of(member)
+      == if (old self).chain_of(member) == from { some(to) } else { (old self).chain_of(member) }
+  }
+
+  while @first(from) is some(member) {
+    invariant every other: Size {
+      @chain_of(other) == (old self).chain_of(other)
+        or ((old self).chain_of(other) == from and @chain_of(other) == to)
+    }
+
+    decreases @size(from)
+
+    @remove(member)
+    @push(to, member)
+  }
+}
+
 fn link_at(links: [Link?], member: Size) -> edit Link { links[member] else never }
 
 // Goes along one chain, from its first member to its last.

@@ -25,6 +25,9 @@ pub type Step =
   | remove_node(Pick)
   | remove_edge(Pick)
   | change_values(Pick, Pick)
+  | set_source(Pick, Pick)
+  | set_target(Pick, Pick)
+  | merge(Pick, Pick)
 
 pub fn Trial.apply(edit self, step: Step) {
   match step {
@@ -33,6 +36,9 @@ pub fn Trial.apply(edit self, step: Step) {
     :remove_node(node) => @remove_node(@node(node) else return)
     :remove_edge(edge) => @remove_edge(@edge(edge) else return)
     :change_values(node, edge) => @change_values(@node(node) else return, @edge(edge) else return)
+    :set_source(edge, node) => @set_source(@edge(edge) else return, @node(node) else return)
+    :set_target(edge, node) => @set_target(@edge(edge) else return, @node(node) else return)
+    :merge(kept, absorbed) => @merge(@node(kept) else return, @node(absorbed) else return)
   }
 }
 
@@ -40,11 +46,14 @@ pub fn Trial.apply(edit self, step: Step) {
 pub fn random_step(edit rng: random.Rng) -> Step {
   first = u8(rng.below(256))
   second = u8(rng.below(256))
-  match rng.below(16) {
-    0..=2 => :add_node
-    3 => :remove_node(first)
-    4 => :remove_edge(first)
-    5 => :change_values(first, second)
+  match rng.below(24) {
+    0..=3 => :add_node
+    4 => :remove_node(first)
+    5 => :remove_edge(first)
+    6 => :change_values(first, second)
+    7 => :set_source(first, second)
+    8 => :set_target(first, second)
+    9 => :merge(first, second)
     else => :add_edge(first, second)
   }
 }
@@ -121,6 +130,52 @@ fn Trial.change_values(edit self, node: Node, edge: Edge) {
   if @edges.has(edge) {
     @graph.edge(edge) = value
     @edges[edge].value = value
+  }
+}
+
+fn Trial.attach_source(edit self, edge: Edge, node: Node) {
+  time = @tick()
+  edit plain = @edges[edge]
+  if plain.source != node { (plain.source, plain.left_at) = (node, time) }
+}
+
+fn Trial.attach_target(edit self, edge: Edge, node: Node) {
+  time = @tick()
+  edit plain = @edges[edge]
+  if plain.target != node { (plain.target, plain.arrived_at) = (node, time) }
+}
+
+fn Trial.set_source(edit self, edge: Edge, node: Node) {
+  if not @edges.has(edge) {
+    expect @graph.set_source(edge, node) fails :unknown_edge(edge)
+  } else if not @nodes.has(node) {
+    expect @graph.set_source(edge, node) fails :unknown_node(node)
+  } else {
+    @graph.set_source(edge, node)
+    @attach_source(edge, node)
+  }
+}
+
+fn Trial.set_target(edit self, edge: Edge, node: Node) {
+  if not @edges.has(edge) {
+    expect @graph.set_target(edge, node) fails :unknown_edge(edge)
+  } else if not @nodes.has(node) {
+    expect @graph.set_target(edge, node) fails :unknown_node(node)
+  } else {
+    @graph.set_target(edge, node)
+    @attach_target(edge, node)
+  }
+}
+
+fn Trial.merge(edit self, kept: Node, absorbed: Node) {
+  if [kept, absorbed].first_where(node => not @nodes.has(node)) is some(stale) {
+    expect @graph.merge_nodes(kept, absorbed) fails :unknown_node(stale)
+  } else if kept == absorbed {
+    expect @graph.merge_nodes(kept, absorbed) fails :merge_with_itself(kept)
+  } else {
+    expect @graph.merge_nodes(kept, absorbed) == @nodes.swap_remove(absorbed)
+    for arrow in @outgoing(absorbed) { @attach_source(arrow.edge, kept) }
+    for arrow in @incoming(absorbed) { @attach_target(arrow.edge, kept) }
   }
 }
 
