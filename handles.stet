@@ -23,7 +23,12 @@ Edge is Shown {
 // An edge along with its ends, as a loop over edges gives it.
 pub data Arrow { edge: Edge, source: Node, target: Node }
 
-pub type Refused = unknown_node(Node) | unknown_edge(Edge) | merge_with_itself(Node)
+pub type Refused =
+  | unknown_node(Node)
+  | unknown_edge(Edge)
+  | merge_with_itself(Node)
+  | not_outgoing(Edge, Node)
+  | not_incoming(Edge, Node)
 
 Refused is Shown {
   fn text(self) -> Text {
@@ -31,6 +36,8 @@ Refused is Shown {
       :unknown_node(node) => "{node} isn't in the graph"
       :unknown_edge(edge) => "{edge} isn't in the graph"
       :merge_with_itself(node) => "{node} can't be merged with itself"
+      :not_outgoing(edge, node) => "{edge} doesn't leave {node}"
+      :not_incoming(edge, node) => "{edge} doesn't arrive at {node}"
     }
   }
 }

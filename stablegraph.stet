@@ -90,10 +90,7 @@ pub fn Graph.in_degree(self, node: Node) -> Size fails Refused {
 }
 
 pub fn Graph.add_node(edit self, take value: N) -> Node {
-  claim not (old self).has_node(result) and identical(@node_value(result), some(value))
-  claim @node_count() == (old self).node_count() + 1
-  claim every other: Node { other == result or @keeps_node(old self, other) }
-  claim @keeps_every_edge(old self)
+  claim @adds_node(old self, result, value) and @keeps_every_edge(old self)
 
   Node { id: @node_arena.add(value) }
 }

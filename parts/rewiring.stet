@@ -68,3 +68,99 @@ pub fn Graph.merge_nodes(edit self, kept: Node, absorbed: Node) -> N fails Refus
   @by_target.move_all(absorbed.id.slot, kept.id.slot)
   @node_arena.remove(absorbed.id)
 }
+
+// Adds a node with this value, and hands it some of the edges of `node`: those in `outgoing` then
+// leave from the new node, and those in `incoming` arrive at it. A loop's ends move separately, so
+// to keep it a loop, put it in both lists or in neither. The two nodes aren't otherwise joined.
+pub fn Graph.split_node(
+  edit self,
+  node: Node,
+  take value: N,
+  outgoing: [Edge] = [],
+  incoming: [Edge] = [],
+) -> Node fails Refused {
+  claim succeeds
+    == ((old self).has_node(node)
+      and outgoing.all(edge => (old self).source_of(edge) == node)
+      and incoming.all(edge => (old self).target_of(edge) == node))
+  claim if fails { identical(self, old self) }
+  claim if succeeds { @adds_node(old self, result, value) }
+  claim if succeeds {
+    every edge: Edge {
+      @source_of(edge)
+          == (if outgoing.has(edge) { some(result) } else { (old self).source_of(edge) })
+        and @target_of(edge)
+          == (if incoming.has(edge) { some(result) } else { (old self).target_of(edge) })
+    }
+  }
+
+  claim @keeps_edge_values(old self)
+
+  @check_node(node)
+  for edge in outgoing {
+    if @source(edge) != node { fail :not_outgoing(edge, node) }
+  }
+
+  for edge in incoming {
+    if @target(edge) != node { fail :not_incoming(edge, node) }
+  }
+
+  added = @add_node(value)
+  move_ends(edit @by_source, outgoing, added)
+  move_ends(edit @by_target, incoming, added)
+  added
+}
+
+fn move_ends(edit ends: Chains, edges: [Edge], node: Node) {
+  proved require every edge in edges { ends.chain_of(edge.id.slot) is not none }
+  claim every slot: Size {
+    ends.chain_of(slot)
+      == if edges.any(edge => edge.id.slot == slot) {
+        some(node.id.slot)
+      } else {
+        (old ends).chain_of(slot)
+      }
+  }
+
+  for edge in edges { ends.move_to(node.id.slot, edge.id.slot) }
+}
+
+// What `subdivide_edge` added.
+pub data Subdivision { middle: Node, second_half: Edge }
+
+// Puts a new node in the middle of an edge. The edge then ends at that node, and a new edge runs
+// from there to the old target.
+pub fn Graph.subdivide_edge(
+  edit self,
+  edge: Edge,
+  take node_value: N,
+  take edge_value: E,
+) -> Subdivision fails Refused {
+  claim succeeds == (old self).has_edge(edge)
+  claim if fails { identical(self, old self) }
+  claim if succeeds {
+    @adds_node(old self, result.middle, node_value)
+      and @source_of(edge) == (old self).source_of(edge)
+      and @target_of(edge) == result.middle
+      and identical(@edge_value(edge), (old self).edge_value(edge))
+  }
+
+  claim if succeeds {
+    not (old self).has_edge(result.second_half)
+      and @source_of(result.second_half) == result.middle
+      and @target_of(result.second_half) == (old self).target_of(edge)
+      and identical(@edge_value(result.second_half), some(edge_value))
+      and @edge_count() == (old self).edge_count() + 1
+  }
+
+  claim if succeeds {
+    every other: Edge {
+      other == edge or other == result.second_half or @keeps_edge(old self, other)
+    }
+  }
+
+  target = @target(edge)
+  middle = @add_node(node_value)
+  @set_target(edge, middle)
+  Subdivision { middle, second_half: @add_edge(middle, target, edge_value) }
+}

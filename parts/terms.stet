@@ -58,6 +58,14 @@ pub spec fn Graph.keeps_every_node(self, before: Graph<N, E>) -> Bool {
   @node_count() == before.node_count() and every node: Node { @keeps_node(before, node) }
 }
 
+// Whether the nodes are as they were, apart from one new one with this value.
+pub spec fn Graph.adds_node(self, before: Graph<N, E>, added: Node, value: N) -> Bool {
+  not before.has_node(added)
+    and identical(@node_value(added), some(value))
+    and @node_count() == before.node_count() + 1
+    and every other: Node { other == added or @keeps_node(before, other) }
+}
+
 pub spec fn Graph.keeps_every_edge(self, before: Graph<N, E>) -> Bool {
   @edge_count() == before.edge_count() and every edge: Edge { @keeps_edge(before, edge) }
 }

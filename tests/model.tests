@@ -1,7 +1,7 @@
 // A slow, plain graph that's written from the spec, and the steps that run on it and the real one.
 
 import random
-import stablegraph { Arrow, Edge, Graph, Node }
+import stablegraph { Arrow, Edge, Graph, Node, Refused, Subdivision }
 
 // The two times say when each end was attached, which sets the order of a node's lists.
 pub data PlainEdge { source: Node, target: Node, value: Int, left_at: Int, arrived_at: Int }
@@ -28,6 +28,8 @@ pub type Step =
   | set_source(Pick, Pick)
   | set_target(Pick, Pick)
   | merge(Pick, Pick)
+  | split(Pick, List<Pick>, List<Pick>)
+  | subdivide(Pick)
 
 pub fn Trial.apply(edit self, step: Step) {
   match step {
@@ -39,6 +41,11 @@ pub fn Trial.apply(edit self, step: Step) {
     :set_source(edge, node) => @set_source(@edge(edge) else return, @node(node) else return)
     :set_target(edge, node) => @set_target(@edge(edge) else return, @node(node) else return)
     :merge(kept, absorbed) => @merge(@node(kept) else return, @node(absorbed) else return)
+    :split(pick, leaving, arriving) => {
+      node = @node(pick) else return
+      @split(node, @edges_among(@outgoing(node), leaving), @edges_among(@incoming(node), arriving))
+    }
+    :subdivide(edge) => @subdivide(@edge(edge) else return)
   }
 }
 
@@ -53,13 +60,24 @@ pub fn random_step(edit rng: random.Rng) -> Step {
     6 => :change_values(first, second)
     7 => :set_source(first, second)
     8 => :set_target(first, second)
-    9 => :merge(first, second)
+    9 | 10 => :merge(first, second)
+    11 | 12 => :split(first, random_picks(edit rng), random_picks(edit rng))
+    13 => :subdivide(first)
     else => :add_edge(first, second)
   }
 }
 
+pub fn random_picks(edit rng: random.Rng) -> List<Pick> {
+  List.filled_by(rng.below(4), _ => u8(rng.below(256)))
+}
+
 pub fn Trial.node(self, pick: Pick) -> Node? { choose(@nodes.keys(), @issued_nodes, pick) }
 pub fn Trial.edge(self, pick: Pick) -> Edge? { choose(@edges.keys(), @issued_edges, pick) }
+
+// Chooses edges that are mostly among these, and may repeat.
+fn Trial.edges_among(self, arrows: [Arrow], picks: [Pick]) -> List<Edge> {
+  picks.filter_map(pick => choose(arrows.map(arrow => arrow.edge), @issued_edges, pick))
+}
 
 fn choose<T: Copy>(live: [T], issued: [T], pick: Pick) -> T? {
   handles = if pick % 8 == 7 { issued } else { live }
@@ -177,6 +195,54 @@ fn Trial.merge(edit self, kept: Node, absorbed: Node) {
     for arrow in @outgoing(absorbed) { @attach_source(arrow.edge, kept) }
     for arrow in @incoming(absorbed) { @attach_target(arrow.edge, kept) }
   }
+}
+
+fn Trial.split(edit self, node: Node, outgoing: [Edge], incoming: [Edge]) {
+  value = @tick()
+  if @split_refusal(node, outgoing, incoming) is some(expected) {
+    expect @graph.split_node(node, value, outgoing, incoming) fails expected
+    return
+  }
+
+  added = @graph.split_node(node, value, outgoing, incoming)
+  @note_node(added, value)
+  for edge in outgoing { @attach_source(edge, added) }
+  for edge in incoming { @attach_target(edge, added) }
+}
+
+fn Trial.split_refusal(self, node: Node, outgoing: [Edge], incoming: [Edge]) -> Refused? {
+  if not @nodes.has(node) { return :unknown_node(node) }
+  for edge in outgoing {
+    plain = @edges.get(edge) else return :unknown_edge(edge)
+    if plain.source != node { return :not_outgoing(edge, node) }
+  }
+
+  for edge in incoming {
+    plain = @edges.get(edge) else return :unknown_edge(edge)
+    if plain.target != node { return :not_incoming(edge, node) }
+  }
+
+  none
+}
+
+fn Trial.subdivide(edit self, edge: Edge) {
+  node_value = @tick()
+  value = @tick()
+  target = @edges.get(edge)?.target else {
+    expect @graph.subdivide_edge(edge, node_value, value) fails :unknown_edge(edge)
+    return
+  }
+
+  Subdivision { middle, second_half } = @graph.subdivide_edge(edge, node_value, value)
+  @note_node(middle, node_value)
+  @attach_target(edge, middle)
+  @note_edge(second_half, PlainEdge {
+    source: middle,
+    target,
+    value,
+    left_at: value,
+    arrived_at: value,
+  })
 }
 
 pub fn Trial.arrows(self) -> List<Arrow> {
