@@ -1,7 +1,7 @@
 // Laws that take several calls to state, made through the package's public calls. This file is only
 // here for its proofs, and users can't import it.
 
-import ./stablegraph { Arrow, Arrows, Edge, Graph, Node }
+import ./stablegraph { Arrow, Arrows, Compaction, Edge, Graph, Node }
 
 type Sample = Graph<Text, Text>
 
@@ -32,4 +32,14 @@ fn times_in(arrows: Arrows<Text, Text>, wanted: Arrow) -> Int {
   }
 
   times
+}
+
+// Compacting never gives two nodes the same handle.
+pub proof fn nodes_stay_apart(table: Compaction, a: Node, b: Node) {
+  claim if table.node(a) is some(moved) and table.node(b) == moved { a == b }
+}
+
+// Nor two edges.
+pub proof fn edges_stay_apart(table: Compaction, a: Edge, b: Edge) {
+  claim if table.edge(a) is some(moved) and table.edge(b) == moved { a == b }
 }

@@ -4,10 +4,10 @@
 
 pub module
 
-part parts/terms, parts/listing, parts/rewiring
+part parts/terms, parts/listing, parts/rewiring, parts/compacting
 
 import ./handles
-import ./storage/arena { Arena }
+import ./storage/arena { Arena, Moves }
 import ./storage/chains { Chains, Walk }
 
 pub type Node = handles.Node

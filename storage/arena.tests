@@ -12,3 +12,18 @@ test "a steady turnover of values needs no more slots" {
   for n in 0..1000 { expect numbers.remove(numbers.add(n)) == n }
   expect numbers.size() == 0 and numbers.slot_count() == 1
 }
+
+test "compacting frees the empty slots, and doesn't bring back the ids that they had" {
+  var names = Arena<Text>.new()
+  ids = ["a", "b", "c", "d"].map(name => names.add(name))
+  _ = names.remove(ids[0])
+  _ = names.remove(ids[3])
+  moves = names.compact()
+  expect names.slot_count() == 2
+  expect moves.new_id(ids[0]) is none and moves.new_id(ids[3]) is none
+  expect names.get(try moves.new_id(ids[1])) == "b" and names.get(try moves.new_id(ids[2])) == "c"
+
+  _ = names.add("e")
+  _ = names.add("f")
+  expect not ids.any(id => names.has(id))
+}

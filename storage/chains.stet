@@ -4,6 +4,8 @@
 // A graph has one Chains for its outgoing edges and one for its incoming ones. There a chain's
 // number is a node's slot, and a member's is an edge's.
 
+import ./arena { Moves }
+
 type Link { chain: Size, previous: Size?, next: Size? }
 
 type Chain {
@@ -176,6 +178,63 @@ pub fn Chains.move_all(edit self, from: Size, to: Size) {
     @remove(member)
     @push(to, member)
   }
+}
+
+// The same chains in the same order, once the arenas that number them have been compacted.
+pub fn Chains.renumbered(self, chain_moves: Moves, member_moves: Moves) -> Chains {
+  proved require every member: Size {
+    if @chain_of(member) is some(chain) {
+      chain_moves.new_slot(chain) is not none and member_moves.new_slot(member) is not none
+    }
+  }
+
+  claim every member: Size {
+    result.chain_of(member) == @moved_chain_of(member, chain_moves, member_moves)
+  }
+
+  var moved = Chains.new()
+  moved.chains.reserve(chain_moves.old_ids.size)
+  moved.links.reserve(member_moves.old_ids.size)
+  for chain, id in chain_moves.old_ids {
+    invariant every member: Size {
+      wanted = @moved_chain_of(member, chain_moves, member_moves)
+      moved.chain_of(member)
+        == if wanted is some(number) and number < chain { wanted } else { none }
+    }
+
+    for old_member in @walk(id.slot) {
+      invariant every member: Size {
+        if _rest.rest.has(member) { @chain_of(member) == id.slot }
+      }
+
+      invariant every member: Size {
+        wanted = @moved_chain_of(member, chain_moves, member_moves)
+        moved.chain_of(member)
+          == if wanted is some(number)
+              and number <= chain
+              and not _rest.rest.has(member_moves.old_ids[member].slot) {
+                wanted
+              } else {
+                none
+              }
+      }
+
+      moved.push(chain, member_moves.new_slot(old_member) else panic("every member was moved"))
+    }
+  }
+
+  moved
+}
+
+// The new number of the chain that has the member with this new number.
+pub spec fn Chains.moved_chain_of(
+  self,
+  member: Size,
+  chain_moves: Moves,
+  member_moves: Moves,
+) -> Size? {
+  id = try member_moves.old_ids.get(member)
+  chain_moves.new_slot(try @chain_of(id.slot))
 }
 
 fn link_at(links: [Link?], member: Size) -> edit Link { links[member] else never }

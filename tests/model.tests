@@ -30,6 +30,7 @@ pub type Step =
   | merge(Pick, Pick)
   | split(Pick, List<Pick>, List<Pick>)
   | subdivide(Pick)
+  | compact
 
 pub fn Trial.apply(edit self, step: Step) {
   match step {
@@ -46,6 +47,7 @@ pub fn Trial.apply(edit self, step: Step) {
       @split(node, @edges_among(@outgoing(node), leaving), @edges_among(@incoming(node), arriving))
     }
     :subdivide(edge) => @subdivide(@edge(edge) else return)
+    :compact => @compact()
   }
 }
 
@@ -63,6 +65,7 @@ pub fn random_step(edit rng: random.Rng) -> Step {
     9 | 10 => :merge(first, second)
     11 | 12 => :split(first, random_picks(edit rng), random_picks(edit rng))
     13 => :subdivide(first)
+    14 => :compact
     else => :add_edge(first, second)
   }
 }
@@ -243,6 +246,24 @@ fn Trial.subdivide(edit self, edge: Edge) {
     left_at: value,
     arrived_at: value,
   })
+}
+
+fn Trial.compact(edit self) {
+  moved = @graph.compact()
+  expect @issued_nodes.all(node => (moved.node(node) is not none) == @nodes.has(node))
+  expect @issued_edges.all(edge => (moved.edge(edge) is not none) == @edges.has(edge))
+
+  // Compacting keeps the order of `nodes` and `edges`.
+  expect @graph.nodes().list() == @nodes.keys().sorted().filter_map(node => moved.node(node))
+  expect @graph.edges().map(arrow => arrow.edge)
+    == @edges.keys().sorted().filter_map(edge => moved.edge(edge))
+
+  for node, value in replace(edit @nodes, Map()) { @note_node(moved.node(node) else never, value) }
+  for edge, plain in replace(edit @edges, Map()) {
+    source = moved.node(plain.source) else never
+    target = moved.node(plain.target) else never
+    @note_edge(moved.edge(edge) else never, PlainEdge { ..plain, source, target })
+  }
 }
 
 pub fn Trial.arrows(self) -> List<Arrow> {
