@@ -1,7 +1,11 @@
 import random
 import ./model { Step, Trial }
 
-test "a graph agrees with the plain one after each step" (steps: List<Step>) {
+// Each check asks about every handle so far, so a longer list is too much for the test runner. The
+// second test makes the long runs.
+type Steps = List<Step> where it.size <= 64
+
+test "a graph agrees with the plain one after each step" (steps: Steps) {
   var trial = Trial {}
   for step in steps {
     trial.apply(step)
