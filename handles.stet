@@ -29,6 +29,8 @@ pub type Refused =
   | merge_with_itself(Node)
   | not_outgoing(Edge, Node)
   | not_incoming(Edge, Node)
+  | hidden_node(Node)
+  | hidden_edge(Edge)
 
 Refused is Shown {
   fn text(self) -> Text {
@@ -38,6 +40,8 @@ Refused is Shown {
       :merge_with_itself(node) => "{node} can't be merged with itself"
       :not_outgoing(edge, node) => "{edge} doesn't leave {node}"
       :not_incoming(edge, node) => "{edge} doesn't arrive at {node}"
+      :hidden_node(node) => "{node} is hidden in this view"
+      :hidden_edge(edge) => "{edge} is hidden in this view"
     }
   }
 }

@@ -4,8 +4,9 @@
 
 pub module
 
-part parts/terms, parts/listing, parts/rewiring, parts/compacting
+part parts/terms, parts/listing, parts/rewiring, parts/compacting, parts/views
 
+import bitset { BitSet }
 import ./handles
 import ./storage/arena { Arena, Moves }
 import ./storage/chains { Chains, Walk }

@@ -1,0 +1,174 @@
+// Views, which show a graph reversed or with parts hidden.
+//
+// A view borrows its graph and copies none of it, so the graph can't be edited while the view is in
+// use. It takes the graph's own handles, and refuses those of what it hides.
+
+part of stablegraph
+
+// The sets hold slots, which can't change hands while the graph is borrowed. An edge is also hidden
+// if either of its ends is, whether or not it's in `hidden_edges`.
+pub type View<N: Owned, E: Owned> {
+  pub readonly graph: read Graph<N, E>,
+  pub readonly is_reversed: Bool,
+  hidden_nodes: BitSet,
+  hidden_edges: BitSet,
+}
+
+// A view of the whole graph as it is, which costs nothing to make.
+pub fn Graph.view(self) -> View<N, E> {
+  claim identical(result.graph, self) and not result.is_reversed
+  claim every node: Node { result.has_node(node) == @has_node(node) }
+  claim every edge: Edge { result.has_edge(edge) == @has_edge(edge) }
+
+  View { graph: self, is_reversed: false, hidden_nodes: BitSet.new(), hidden_edges: BitSet.new() }
+}
+
+// The same view with every edge turned around.
+pub fn View.reversed(take self) -> View<N, E> {
+  claim identical(result.graph, @graph)
+  claim every node: Node { result.has_node(node) == @has_node(node) }
+  claim every arrow: Arrow {
+    result.has_arrow(arrow)
+      == @has_arrow(Arrow { ..arrow, source: arrow.target, target: arrow.source })
+  }
+
+  View { ..self, is_reversed: not @is_reversed }
+}
+
+// The same view without these nodes or their edges. It's fine if some are hidden already.
+pub fn View.without_nodes(take self, nodes: [Node]) -> View<N, E> fails Refused {
+  claim succeeds == nodes.all(node => @graph.has_node(node))
+  claim if succeeds {
+    result.hides_only_nodes_of(self) and every node: Node {
+      result.has_node(node) == (@has_node(node) and not nodes.has(node))
+    }
+  }
+
+  var view = take self
+  for node in nodes {
+    view.graph.check_node(node)
+    view.hidden_nodes.add(node.id.slot)
+  }
+
+  view
+}
+
+// The same view without these edges. It's fine if some are hidden already.
+pub fn View.without_edges(take self, edges: [Edge]) -> View<N, E> fails Refused {
+  claim succeeds == edges.all(edge => @graph.has_edge(edge))
+  claim if succeeds {
+    result.hides_only_edges_of(self) and every edge: Edge {
+      result.has_edge(edge) == (@has_edge(edge) and not edges.has(edge))
+    }
+  }
+
+  var view = take self
+  for edge in edges {
+    view.graph.check_edge(edge)
+    view.hidden_edges.add(edge.id.slot)
+  }
+
+  view
+}
+
+pub fn View.has_node(self, node: Node) -> Bool {
+  @graph.has_node(node) and not @hidden_nodes.has(node.id.slot)
+}
+
+pub fn View.has_edge(self, edge: Edge) -> Bool {
+  claim result == (@arrow_of(edge) is some(arrow) and @has_arrow(arrow))
+
+  // An edge is never shown without both of its ends.
+  claim if result {
+    every node: Node {
+      if @graph.touches(edge, node) { @has_node(node) }
+    }
+  }
+
+  @graph.has_edge(edge) and @graph.arrow_at(edge.id.slot) is some(arrow) and not @hides(arrow)
+}
+
+pub fn View.node(self, node: Node) -> read N fails Refused {
+  claim fails == not @has_node(node)
+  claim if succeeds { identical(some(result), @graph.node_value(node)) }
+
+  @check_node(node)
+  @graph.node(node)
+}
+
+pub fn View.edge(self, edge: Edge) -> read E fails Refused {
+  claim fails == not @has_edge(edge)
+  claim if succeeds { identical(some(result), @graph.edge_value(edge)) }
+
+  @check_edge(edge)
+  @graph.edge(edge)
+}
+
+// Where an edge starts in this view, which is its target in the graph if the view is reversed.
+pub fn View.source(self, edge: Edge) -> Node fails Refused {
+  claim fails == not @has_edge(edge)
+  claim if succeeds { result == @arrow_of(edge)?.source and @has_node(result) }
+
+  @check_edge(edge)
+  if @is_reversed { @graph.target(edge) } else { @graph.source(edge) }
+}
+
+pub fn View.target(self, edge: Edge) -> Node fails Refused {
+  claim fails == not @has_edge(edge)
+  claim if succeeds { result == @arrow_of(edge)?.target and @has_node(result) }
+
+  @check_edge(edge)
+  if @is_reversed { @graph.source(edge) } else { @graph.target(edge) }
+}
+
+fn View.hides(self, arrow: Arrow) -> Bool {
+  @hidden_edges.has(arrow.edge.id.slot)
+    or @hidden_nodes.has(arrow.source.id.slot)
+    or @hidden_nodes.has(arrow.target.id.slot)
+}
+
+fn View.check_node(self, node: Node) fails Refused {
+  @graph.check_node(node)
+  if not @has_node(node) { fail :hidden_node(node) }
+}
+
+fn View.check_edge(self, edge: Edge) fails Refused {
+  @graph.check_edge(edge)
+  if not @has_edge(edge) { fail :hidden_edge(edge) }
+}
+
+// The views' claims are written in these terms.
+
+// An edge of the graph as it would point in this view, whether or not it's hidden.
+pub spec fn View.arrow_of(self, edge: Edge) -> Arrow? {
+  source = try @graph.source_of(edge)
+  target = try @graph.target_of(edge)
+  if @is_reversed {
+    Arrow { edge, source: target, target: source }
+  } else {
+    Arrow { edge, source, target }
+  }
+}
+
+// Whether the view shows an edge, and shows it pointing this way.
+pub spec fn View.has_arrow(self, arrow: Arrow) -> Bool {
+  @arrow_of(arrow.edge) == arrow
+    and @has_node(arrow.source)
+    and @has_node(arrow.target)
+    and not @hidden_edges.has(arrow.edge.id.slot)
+}
+
+// Whether this view has just those of another's edges whose ends it still shows.
+pub spec fn View.hides_only_nodes_of(self, wider: View<N, E>) -> Bool {
+  identical(@graph, wider.graph) and every arrow: Arrow {
+    @has_arrow(arrow)
+      == (wider.has_arrow(arrow) and @has_node(arrow.source) and @has_node(arrow.target))
+  }
+}
+
+// Whether this view has the same nodes as another, and points the same way.
+pub spec fn View.hides_only_edges_of(self, wider: View<N, E>) -> Bool {
+  identical(@graph, wider.graph)
+    and @is_reversed == wider.is_reversed
+    and every node: Node { @has_node(node) == wider.has_node(node) }
+}

@@ -1,0 +1,66 @@
+import stablegraph { Edge, Graph, Node, Refused }
+
+// well -> pump -> tank, with a bypass from the well to the tank.
+data Plant {
+  graph: Graph<Text, Int>,
+  well: Node,
+  pump: Node,
+  tank: Node,
+  intake: Edge,
+  outlet: Edge,
+  bypass: Edge,
+}
+
+fn plant() -> Plant {
+  var graph = Graph<Text, Int>.new()
+  [well, pump, tank] = ["well", "pump", "tank"].map(name => graph.add_node(name)) else never
+  intake = graph.add_edge(well, pump, 50)
+  outlet = graph.add_edge(pump, tank, 40)
+  bypass = graph.add_edge(well, tank, 5)
+  Plant { graph, well, pump, tank, intake, outlet, bypass }
+}
+
+test "a reversed view swaps each edge's ends, and reversing it again swaps them back" {
+  Plant { graph, well, pump, intake, .. } = plant()
+  view = graph.view().reversed()
+
+  expect view.source(intake) == pump and view.target(intake) == well
+  expect view.edge(intake) == 50 and view.node(well) == "well"
+  expect view.reversed().source(intake) == well and graph.source(intake) == well
+}
+
+test "a view that hides a node also hides its edges" {
+  Plant { graph, pump, intake, outlet, bypass, .. } = plant()
+  view = graph.view().without_nodes([pump])
+
+  expect not view.has_edge(intake) and not view.has_edge(outlet) and view.has_edge(bypass)
+  expect view.node(pump) fails :hidden_node(pump)
+  expect view.edge(intake) fails :hidden_edge(intake)
+  expect view.source(intake) fails :hidden_edge(intake)
+  expect view.target(outlet) fails :hidden_edge(outlet)
+  expect "{Refused.hidden_node(pump)}" == "node 1 is hidden in this view"
+  expect "{Refused.hidden_edge(intake)}" == "edge 0 is hidden in this view"
+}
+
+test "hiding an edge leaves its ends, and the view that it started from" {
+  Plant { graph, well, tank, bypass, .. } = plant()
+  whole = graph.view()
+  view = whole.without_edges([bypass]).without_edges([bypass])
+
+  expect not view.has_edge(bypass) and view.has_node(well) and view.has_node(tank)
+  expect whole.has_edge(bypass)
+}
+
+test "a stale handle can't hide what took its slot" {
+  var site = plant()
+  _ = site.graph.remove_node(site.pump)
+  valve = site.graph.add_node("valve")
+  _ = site.graph.add_edge(valve, valve, 1)
+  _ = site.graph.add_edge(valve, valve, 2)
+  view = site.graph.view()
+
+  expect view.without_nodes([site.pump]) fails :unknown_node(site.pump)
+  expect view.without_edges([site.intake]) fails :unknown_edge(site.intake)
+  expect view.node(site.pump) fails :unknown_node(site.pump)
+  expect view.edge(site.intake) fails :unknown_edge(site.intake)
+}
