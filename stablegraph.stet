@@ -4,7 +4,7 @@
 
 pub module
 
-part parts/terms, parts/listing, parts/rewiring, parts/compacting, parts/views
+part parts/terms, parts/listing, parts/rewiring, parts/compacting, parts/views, parts/view_listing
 
 import bitset { BitSet }
 import ./handles

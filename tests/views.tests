@@ -1,4 +1,4 @@
-import stablegraph { Edge, Graph, Node, Refused }
+import stablegraph { Arrow, Edge, Graph, Node, Refused }
 
 // well -> pump -> tank, with a bypass from the well to the tank.
 data Plant {
@@ -63,4 +63,16 @@ test "a stale handle can't hide what took its slot" {
   expect view.without_edges([site.intake]) fails :unknown_edge(site.intake)
   expect view.node(site.pump) fails :unknown_node(site.pump)
   expect view.edge(site.intake) fails :unknown_edge(site.intake)
+}
+
+test "a view's lists leave out what it hides, and follow its direction" {
+  Plant { graph, well, pump, tank, bypass, .. } = plant()
+  view = graph.view().without_nodes([pump]).reversed()
+  back = Arrow { edge: bypass, source: tank, target: well }
+
+  expect view.nodes().list() == [well, tank] and view.edges().list() == [back]
+  expect view.outgoing(tank).list() == [back] and view.incoming(well).list() == [back]
+  expect view.out_degree(well) == 0 and view.node_count() == 2 and view.edge_count() == 1
+  expect view.outgoing(pump) fails :hidden_node(pump)
+  expect view.incoming(pump) fails :hidden_node(pump)
 }
