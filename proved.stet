@@ -1,7 +1,7 @@
 // Laws that take several calls to state, made through the package's public calls. This file is only
 // here for its proofs, and users can't import it.
 
-import ./stablegraph { Arrow, Arrows, Compaction, Edge, Graph, Node }
+import ./stablegraph { Arrow, Arrows, Compaction, Edge, Graph, Node, View }
 
 type Sample = Graph<Text, Text>
 
@@ -42,4 +42,14 @@ pub proof fn nodes_stay_apart(table: Compaction, a: Node, b: Node) {
 // Nor two edges.
 pub proof fn edges_stay_apart(table: Compaction, a: Edge, b: Edge) {
   claim if table.edge(a) is some(moved) and table.edge(b) == moved { a == b }
+}
+
+// A filter's claims are proved for the tests that something passes to it. Looking in an unknown Set
+// stands for any test at all.
+pub fn filter_nodes_by(take view: View<Text, Text>, kept: Set<(Node, Text)>) -> View<Text, Text> {
+  view.filter_nodes((node, value) => kept.has((node, value)))
+}
+
+pub fn filter_edges_by(take view: View<Text, Text>, kept: Set<(Arrow, Text)>) -> View<Text, Text> {
+  view.filter_edges((arrow, value) => kept.has((arrow, value)))
 }

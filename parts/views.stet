@@ -71,6 +71,83 @@ pub fn View.without_edges(take self, edges: [Edge]) -> View<N, E> fails Refused 
   view
 }
 
+// The same view with only the nodes that pass a test, and the edges between those. It calls `keep`
+// now, once for each node that's shown, and not each time that the new view is read.
+pub fn View.filter_nodes<N: Owned, E: Owned, F>(
+  take self,
+  keep: fn(Node, N) -> Bool fails F,
+) -> View<N, E> fails F {
+  claim if succeeds {
+    result.hides_only_nodes_of(self) and every node: Node {
+      result.has_node(node)
+        == (@has_node(node)
+          and @graph.node_value(node) is some(value)
+          and keep(node, value) returns true)
+    }
+  }
+
+  var hidden = copy @hidden_nodes
+  for node in @nodes() {
+    invariant every other: Node {
+      if _rest.will_give(other) { @has_node(other) }
+    }
+
+    invariant every slot: Size {
+      if @hidden_nodes.has(slot) { hidden.has(slot) }
+    }
+
+    invariant every other: Node {
+      if @has_node(other) and @graph.node_value(other) is some(value) {
+        hidden.has(other.id.slot) == not (_rest.will_give(other) or keep(other, value) returns true)
+      }
+    }
+
+    value = @graph.node_arena.get(node.id) else panic("a listed node is in the graph")
+    if not keep(node, value) { hidden.add(node.id.slot) }
+  }
+
+  View { ..self, hidden_nodes: hidden }
+}
+
+// The same view with only the edges that pass a test. It calls `keep` now, once for each edge
+// that's shown, with the edge pointing as it does in this view.
+pub fn View.filter_edges<N: Owned, E: Owned, F>(
+  take self,
+  keep: fn(Arrow, E) -> Bool fails F,
+) -> View<N, E> fails F {
+  claim if succeeds {
+    result.hides_only_edges_of(self) and every arrow: Arrow {
+      result.has_arrow(arrow)
+        == (@has_arrow(arrow)
+          and @graph.edge_value(arrow.edge) is some(value)
+          and keep(arrow, value) returns true)
+    }
+  }
+
+  var hidden = copy @hidden_edges
+  for arrow in @edges() {
+    invariant every other: Arrow {
+      if _rest.will_give(other) { @has_arrow(other) }
+    }
+
+    invariant every slot: Size {
+      if @hidden_edges.has(slot) { hidden.has(slot) }
+    }
+
+    invariant every other: Arrow {
+      if @has_arrow(other) and @graph.edge_value(other.edge) is some(value) {
+        hidden.has(other.edge.id.slot)
+          == not (_rest.will_give(other) or keep(other, value) returns true)
+      }
+    }
+
+    value = @graph.edge_arena.get(arrow.edge.id) else panic("a listed edge is in the graph")
+    if not keep(arrow, value) { hidden.add(arrow.edge.id.slot) }
+  }
+
+  View { ..self, hidden_edges: hidden }
+}
+
 pub fn View.has_node(self, node: Node) -> Bool {
   @graph.has_node(node) and not @hidden_nodes.has(node.id.slot)
 }

@@ -4,7 +4,15 @@ import random
 import stablegraph { Arrow, Node, Refused, View }
 import ./model { Pick, PlainEdge, Trial }
 
-type Layer = reversed | without_node(Pick) | without_edge(Pick)
+type Divisor = Int where 1 <= it <= 9
+
+type Layer =
+  | reversed
+  | without_node(Pick)
+  | without_edge(Pick)
+  | filter_nodes(Divisor)
+  | filter_edges(Divisor)
+
 type Layers = List<Layer> where it.size <= 12
 
 type Picture { nodes: List<Node>, arrows: List<Arrow>, is_reversed: Bool = false }
@@ -40,6 +48,17 @@ test "a stack of views shows what plain lists do" (seed: u64, layers: Layers) {
       :without_edge(pick) => if trial.edge(pick) is some(hidden) and trial.edges.has(hidden) {
         view = view.without_edges([hidden])
         picture.arrows.retain(arrow => arrow.edge != hidden)
+      }
+      :filter_nodes(divisor) => {
+        view = view.filter_nodes((_, value) => value % divisor != 0)
+        picture.keep_nodes(node => trial.nodes[node] % divisor != 0)
+      }
+      :filter_edges(divisor) => {
+        view =
+          view.filter_edges((arrow, value) => value % divisor != 0 or arrow.source < arrow.target)
+        picture.arrows.retain(
+          arrow => trial.edges[arrow.edge].value % divisor != 0 or arrow.source < arrow.target
+        )
       }
     }
 

@@ -76,3 +76,36 @@ test "a view's lists leave out what it hides, and follow its direction" {
   expect view.outgoing(pump) fails :hidden_node(pump)
   expect view.incoming(pump) fails :hidden_node(pump)
 }
+
+test "filters go by the values, and are only asked about what's still shown" {
+  Plant { graph, well, pump, tank, intake, .. } = plant()
+  wide = graph.view().filter_edges((_, flow) => flow >= 10)
+  expect wide.edge_count() == 2 and wide.node_count() == 3
+
+  var asked = List<Node>()
+  view = wide.without_nodes([tank]).filter_nodes((node, _) => {
+    asked.push(node)
+    true
+  })
+
+  expect asked == [well, pump] and view.edges().map(arrow => arrow.edge) == [intake]
+  expect view.filter_nodes((_, name) => name != "pump").edge_count() == 0
+}
+
+data NoReading {}
+
+test "a filter's own failure reaches the caller" {
+  site = plant()
+  view = site.graph.view()
+  expect view.filter_nodes((_, name) => if name == "pump" {
+    fail NoReading {}
+  } else {
+    true
+  }) fails NoReading {}
+
+  expect view.filter_edges((_, flow) => if flow < 10 {
+    fail NoReading {}
+  } else {
+    true
+  }) fails NoReading {}
+}
