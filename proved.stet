@@ -1,9 +1,110 @@
 // Laws that take several calls to state, made through the package's public calls. This file is only
 // here for its proofs, and users can't import it.
 
-import ./stablegraph { Arrow, Arrows, Compaction, Edge, Graph, Node, View }
+import ./stablegraph { Arrow, Arrows, Compaction, Edge, Graph, Node, View, ViewArrows }
 
 type Sample = Graph<Text, Text>
+
+// `node` and `edge` lend a place, so they can't have claims of their own. These four say that each
+// lends the right value, refuses just the handles that it should, and lets nothing else be changed.
+
+pub fn read_node(graph: Sample, node: Node) -> Text {
+  claim succeeds == graph.has_node(node)
+  claim if succeeds { result == graph.node_value(node) }
+
+  graph.node(node)
+}
+
+pub fn read_edge(graph: Sample, edge: Edge) -> Text {
+  claim succeeds == graph.has_edge(edge)
+  claim if succeeds { result == graph.edge_value(edge) }
+
+  graph.edge(edge)
+}
+
+pub fn write_node(edit graph: Sample, node: Node, value: Text) {
+  claim if succeeds { graph.node_value(node) == value } else { identical(graph, old graph) }
+  claim every other: Node { other == node or graph.keeps_node(old graph, other) }
+  claim graph.keeps_every_edge(old graph) and graph.revives_nothing(old graph)
+
+  graph.node(node) = value
+}
+
+pub fn write_edge(edit graph: Sample, edge: Edge, value: Text) {
+  claim if succeeds { graph.edge_value(edge) == value } else { identical(graph, old graph) }
+  claim graph.source_of(edge) == (old graph).source_of(edge)
+  claim graph.target_of(edge) == (old graph).target_of(edge)
+  claim every other: Edge { other == edge or graph.keeps_edge(old graph, other) }
+  claim graph.keeps_every_node(old graph) and graph.revives_nothing(old graph)
+
+  graph.edge(edge) = value
+}
+
+pub type Change =
+  | add_node(Text)
+  | add_edge(Node, Node, Text)
+  | write_node(Node, Text)
+  | write_edge(Edge, Text)
+  | remove_node(Node)
+  | remove_edge(Edge)
+  | set_source(Edge, Node)
+  | set_target(Edge, Node)
+  | merge(Node, Node)
+  | split(Node, Text, List<Edge>, List<Edge>)
+  | subdivide(Edge, Text, Text)
+  | compact
+
+// If any change makes a handle stop working, no series of changes makes it work again.
+pub fn change_and_go_on(edit graph: Sample, first: Change, later: [Change]) -> ProofOnly<Bool> {
+  claim result
+
+  spec before = graph
+  try_change(edit graph, first)
+  spec between = graph
+  for change in later {
+    invariant graph.revives_nothing(between)
+
+    try_change(edit graph, change)
+  }
+
+  proof_only(
+    (every node: Node {
+      if before.has_node(node) and not between.has_node(node) { not graph.has_node(node) }
+    })
+      and every edge: Edge {
+        if before.has_edge(edge) and not between.has_edge(edge) { not graph.has_edge(edge) }
+      }
+  )
+}
+
+fn try_change(edit graph: Sample, change: Change) {
+  claim graph.revives_nothing(old graph)
+  claim every node: Node {
+    if (old graph).has_node(node) { graph.has_node(node) or graph.has_retired_node(node) }
+  }
+
+  claim every edge: Edge {
+    if (old graph).has_edge(edge) { graph.has_edge(edge) or graph.has_retired_edge(edge) }
+  }
+
+  {
+    match change {
+      :add_node(value) => _ = graph.add_node(value)
+      :add_edge(source, target, value) => _ = graph.add_edge(source, target, value)
+      :write_node(node, value) => write_node(edit graph, node, value)
+      :write_edge(edge, value) => write_edge(edit graph, edge, value)
+      :remove_node(node) => _ = graph.remove_node(node)
+      :remove_edge(edge) => _ = graph.remove_edge(edge)
+      :set_source(edge, node) => graph.set_source(edge, node)
+      :set_target(edge, node) => graph.set_target(edge, node)
+      :merge(kept, absorbed) => _ = graph.merge_nodes(kept, absorbed)
+      :split(node, value, outgoing, incoming) =>
+        _ = graph.split_node(node, value, outgoing, incoming)
+      :subdivide(edge, middle, half) => _ = graph.subdivide_edge(edge, middle, half)
+      :compact => _ = graph.compact()
+    }
+  } catch _ {}  // A refused change counts too.
+}
 
 // An edge comes exactly once among its source's outgoing edges, and its target's incoming ones.
 pub fn times_at_ends(graph: Sample, edge: Edge) -> (Int, Int) {
@@ -15,8 +116,14 @@ pub fn times_at_ends(graph: Sample, edge: Edge) -> (Int, Int) {
 
 // A node's lists have nothing else: no removed edge, no other node's, and none with the wrong ends.
 pub fn times_at_node(graph: Sample, node: Node, arrow: Arrow) -> (Int, Int) {
-  claim if succeeds and result.0 > 0 { graph.has_arrow(arrow) and arrow.source == node }
-  claim if succeeds and result.1 > 0 { graph.has_arrow(arrow) and arrow.target == node }
+  claim succeeds == graph.has_node(node)
+  claim if succeeds {
+    result.0 == Int(graph.has_arrow(arrow) and arrow.source == node)
+  }
+
+  claim if succeeds {
+    result.1 == Int(graph.has_arrow(arrow) and arrow.target == node)
+  }
 
   (times_in(graph.outgoing(node), arrow), times_in(graph.incoming(node), arrow))
 }
@@ -32,6 +139,33 @@ fn times_in(arrows: Arrows<Text, Text>, wanted: Arrow) -> Int {
   }
 
   times
+}
+
+// However a view was made, none of its lists has an edge of a node that it hides.
+pub fn lists_edge_of_hidden(view: View<Text, Text>, from: Node, hidden: Node, edge: Edge) -> Bool {
+  claim if succeeds and not view.has_node(hidden) and view.graph.touches(edge, hidden) {
+    not result
+  }
+
+  has_edge_in(view.edges(), edge)
+    or has_edge_in(view.outgoing(from), edge)
+    or has_edge_in(view.incoming(from), edge)
+}
+
+fn has_edge_in(arrows: ViewArrows<Text, Text>, edge: Edge) -> Bool {
+  claim if result {
+    any arrow: Arrow { arrows.will_give(arrow) and arrow.edge == edge }
+  }
+
+  for arrow in arrows {
+    invariant every other: Arrow {
+      if _rest.will_give(other) { arrows.will_give(other) }
+    }
+
+    if arrow.edge == edge { return true }
+  }
+
+  false
 }
 
 // Compacting never gives two nodes the same handle.
