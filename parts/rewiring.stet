@@ -112,7 +112,7 @@ pub fn Graph.split_node(
 }
 
 fn move_ends(edit ends: Chains, edges: [Edge], node: Node) {
-  proved require every edge in edges { ends.chain_of(edge.id.slot) is not none }
+  require every edge in edges { ends.chain_of(edge.id.slot) is not none }
   claim every slot: Size {
     ends.chain_of(slot)
       == if edges.any(edge => edge.id.slot == slot) {

@@ -182,12 +182,6 @@ pub fn Chains.move_all(edit self, from: Size, to: Size) {
 
 // The same chains in the same order, once the arenas that number them have been compacted.
 pub fn Chains.renumbered(self, chain_moves: Moves, member_moves: Moves) -> Chains {
-  proved require every member: Size {
-    if @chain_of(member) is some(chain) {
-      chain_moves.new_slot(chain) is not none and member_moves.new_slot(member) is not none
-    }
-  }
-
   claim every member: Size {
     result.chain_of(member) == @moved_chain_of(member, chain_moves, member_moves)
   }
