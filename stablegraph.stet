@@ -4,6 +4,8 @@
 
 pub module
 
+must only panic explicitly
+
 part parts/terms, parts/listing, parts/rewiring, parts/compacting, parts/views, parts/view_listing
 
 import bitset { BitSet }

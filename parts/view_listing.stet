@@ -42,10 +42,10 @@ pub fn View.incoming(self, node: Node) -> ViewArrows<N, E> fails Refused {
 
 // Unlike the graph, a view keeps no totals, so these four count on each call.
 
-pub fn View.node_count(self) -> Size { @nodes().count() }
-pub fn View.edge_count(self) -> Size { @edges().count() }
-pub fn View.out_degree(self, node: Node) -> Size fails Refused { @outgoing(node).count() }
-pub fn View.in_degree(self, node: Node) -> Size fails Refused { @incoming(node).count() }
+pub fn View.node_count(self) -> Int { @nodes().count() }
+pub fn View.edge_count(self) -> Int { @edges().count() }
+pub fn View.out_degree(self, node: Node) -> Int fails Refused { @outgoing(node).count() }
+pub fn View.in_degree(self, node: Node) -> Int fails Refused { @incoming(node).count() }
 
 pub type ViewNodes<N: Owned, E: Owned> { view: read View<N, E>, left: Nodes<N> }
 

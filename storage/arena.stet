@@ -142,7 +142,7 @@ pub fn Arena.compact(edit self) -> Moves {
 
   size = @size()
   first_stamp = @next_stamp
-  @next_stamp += size
+  @next_stamp = first_stamp.checked_add(size) else panic("2^63 stamps would take centuries to use")
 
   var slots = List<Entry<T>?>(), old_ids = List<Id>(), new_slots = List<Size?>()
   slots.reserve(size)

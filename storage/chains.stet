@@ -231,7 +231,10 @@ pub spec fn Chains.moved_chain_of(
   chain_moves.new_slot(try @chain_of(id.slot))
 }
 
-fn link_at(links: [Link?], member: Size) -> edit Link { links[member] else never }
+fn link_at(links: [Link?], member: Size) -> edit Link {
+  edit slot = links.get(member) else panic("a member's neighbors are members")
+  slot else panic("a member's neighbors have links")
+}
 
 // Goes along one chain, from its first member to its last.
 pub type Walk { chains: read Chains, at: Size?, pub readonly rest: ProofOnly<List<Size>> }
