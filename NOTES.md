@@ -13,3 +13,13 @@
 5. A view that hides a node also hides its edges, and it shows everything else.
 6. Compacting loses nothing: its table leads from each handle that worked to the same thing, and from no other handle.
 7. A call that's refused changes nothing.
+
+## Other rules
+- `nodes()` and `edges()` go in the order that their handles sort. That's the order of adding until a removal frees a slot, which the next addition reuses. Compacting keeps the order, and that of each node's edges.
+- A loop counts once in `out_degree` and once in `in_degree`.
+- An end that's moved goes last in its new node's list: in their old order for a merge, and in the order given for a split. So does the second half of a subdivided edge. Setting an end to the node that it's already at leaves it in its place.
+- Merging a node with itself is refused, since that would remove the node that's to be kept.
+- A split doesn't join the two nodes. It may list an edge twice, or list none, but is refused if an edge isn't at that side of the node.
+- A view refuses what it hides as `hidden_node` or `hidden_edge`, and a stale handle as `unknown_node` or `unknown_edge`. Hiding something twice is fine, but hiding by a stale handle is refused.
+- A filter's test runs when the view is made, once for each thing that's still shown.
+- A handle prints as `node 7` or `edge 7`. A graph never uses a number twice for the same kind of handle, so compacting changes it.

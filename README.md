@@ -1,2 +1,80 @@
 # stablegraph
-An editable directed multigraph for Stet programs, with handles that survive edits.
+An editable directed multigraph for Stet programs, such as a diagram editor or a network model. Nodes and edges carry your own values, and loops and parallel edges are allowed. Each gets a small handle that you can copy, sort or use as a Map's key, and that keeps working while the graph is edited. Once the thing is removed, its handle is refused for good.
+
+Add it to your project, where DIR is this folder:
+
+    stet add DIR local/stablegraph
+
+```stet
+import local/stablegraph { Graph }
+
+fn main() {
+  var roads = Graph<Text, Int>.new()  // Nodes have names, and edges have lengths.
+  home = roads.add_node("home")
+  work = roads.add_node("work")
+  commute = roads.add_edge(home, work, 12)
+
+  cafe = roads.subdivide_edge(commute, "cafe", 7).middle
+  roads.edge(commute) = 5  // This handle now names the first half.
+  for arrow in roads.outgoing(home) {
+    Console.print("{roads.edge(arrow.edge)} km to {roads.node(arrow.target)}")  // 5 km to cafe
+  }
+
+  closed = roads.view().without_nodes([cafe])
+  Console.print("{closed.edge_count()} roads are open")  // 0 roads are open
+
+  _ = roads.remove_node(cafe)
+  moved = roads.compact()
+  if moved.node(home) is some(new_home) { Console.print(roads.node(new_home)) }  // home
+  _ = roads.remove_node(cafe) catch refusal { Console.print("{refusal}") }  // node 2 isn't in the graph
+}
+```
+demo/main.stet is a longer example, with a search that works on any view.
+
+## Calls
+A call that's given a stale handle fails with a `Refused`, and changes nothing. `has_node` and `has_edge` test a handle without failing.
+
+| To edit a `Graph<N, E>` | What it does |
+|-|-|
+| `add_node(value)`, `add_edge(source, target, value)` | Returns a new `Node` or `Edge` handle. |
+| `remove_node(node)`, `remove_edge(edge)` | Returns the value. A node's edges are removed with it. |
+| `set_source(edge, node)`, `set_target(edge, node)` | Moves one end of an edge. |
+| `merge_nodes(kept, absorbed)` | Moves every edge of `absorbed` to `kept`, removes `absorbed` and returns its value. Edges between the two become loops. |
+| `split_node(node, value, outgoing: edges, incoming: edges)` | Returns a new node that takes over those edges from `node`. A loop's two ends move separately. |
+| `subdivide_edge(edge, node_value, edge_value)` | Ends the edge at a new `middle` node, and adds a `second_half` from there to the old target. |
+| `compact()` | Frees the slots of what was removed, and replaces **every** handle. The result's `node(old)` and `edge(old)` give the new one, or none if the old one was stale. |
+
+| To read a graph or a view | What it gives |
+|-|-|
+| `node(node)`, `edge(edge)` | The value, which in a graph you can change in place. |
+| `source(edge)`, `target(edge)` | An edge's ends. |
+| `nodes()` | An iterator of handles. |
+| `edges()`, `outgoing(node)`, `incoming(node)` | An iterator of `Arrow { edge, source, target }`. A node's edges come in the order that they were attached to it. |
+| `node_count()`, `edge_count()`, `out_degree(node)`, `in_degree(node)` | A count. |
+
+| To make a view | What it shows |
+|-|-|
+| `graph.view()` | The whole graph. |
+| `view.reversed()` | Every edge turned around. |
+| `view.without_nodes(nodes)`, `view.without_edges(edges)` | All but those. Hiding a node hides its edges. |
+| `view.filter_nodes((node, value) => …)`, `view.filter_edges((arrow, value) => …)` | Those that pass the test. |
+
+Views and iterators borrow the graph, so the compiler won't let you edit it while one is in use. To edit as you loop, write `for arrow in graph.outgoing(node).list()`.
+
+**Use a handle only with the graph that issued it.** Nothing ties it to one graph, so in another it may name something else. A copy of a graph, such as a snapshot for undo, takes the handles that were issued before it was made, and from then on is another graph.
+
+## Costs
+A lookup, a graph's counts, and adding, moving, subdividing or removing an edge take constant time (amortized where something is added), however many edges a node has. Removing, merging or splitting a node takes time for each edge that it removes or moves. `nodes`, `edges`, `compact` and the filters visit every slot. A view copies nothing of the graph, and keeps at most a bit for each slot. Its counts are counted on each call.
+
+A random graph of a million edges takes about half a second to build, and about 200 MB at the peak of test/scale.stet.
+
+## What's proved
+- Once a handle has stopped working, no series of edits makes it work again, including those that reuse its slot or compact the graph.
+- Every edge has both of its ends in the graph. It comes exactly once among its source's outgoing edges and once among its target's incoming ones, and those lists have nothing else.
+- Each edit adds, removes and moves just what the table above says, and every other handle keeps its value and its ends. An edit is refused exactly when its arguments are wrong, and then changes nothing.
+- A view that hides a node also hides its edges. It shows everything that it wasn't told to hide, and its lists give each thing that it shows once, pointing the way that it should.
+- The table from `compact` has just the handles that worked, and each leads to the same value and the same ends. No old handle works afterward.
+
+The proofs are about calls that return, and are checked for the value types that this folder uses, such as Text and Int. proved.stet has those that take several calls to state.
+
+**Only tested,** against a plain model: the order of the lists, the degrees, a view's counts, and which reason a `Refused` gives. The costs are only measured. **Checked at run time:** that the counters don't overflow, and a few internal lookups that only a bug in the package could make fail.
