@@ -62,6 +62,7 @@ pub fn change_and_go_on(edit graph: Sample, first: Change, later: [Change]) -> P
   try_change(edit graph, first)
   spec between = graph
   for change in later {
+    // The first change retired each handle that it stopped, and a retired handle stays retired.
     invariant graph.revives_nothing(between)
 
     try_change(edit graph, change)
@@ -158,10 +159,6 @@ fn has_edge_in(arrows: ViewArrows<Text, Text>, edge: Edge) -> Bool {
   }
 
   for arrow in arrows {
-    invariant every other: Arrow {
-      if _rest.will_give(other) { arrows.will_give(other) }
-    }
-
     if arrow.edge == edge { return true }
   }
 

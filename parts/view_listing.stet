@@ -64,8 +64,6 @@ pub ViewNodes<N, E> is Iterator {
     }
 
     loop {
-      invariant every other: Node { @will_give(other) == (old self).will_give(other) }
-
       node = try @left.next()
       if not @view.hidden_nodes.has(node.id.slot) { return node }
     }
@@ -89,8 +87,6 @@ pub ViewArrows<N, E> is Iterator {
     }
 
     loop {
-      invariant every other: Arrow { @will_give(other) == (old self).will_give(other) }
-
       arrow = try @left.next()
       if not @view.hides(arrow) { return @view.orient(arrow) }
     }

@@ -130,10 +130,6 @@ pub fn View.filter_edges<N: Owned, E: Owned, F>(
       if _rest.will_give(other) { @has_arrow(other) }
     }
 
-    invariant every slot: Size {
-      if @hidden_edges.has(slot) { hidden.has(slot) }
-    }
-
     invariant every other: Arrow {
       if @has_arrow(other) and @graph.edge_value(other.edge) is some(value) {
         hidden.has(other.edge.id.slot)

@@ -141,8 +141,6 @@ pub fn Chains.remove(edit self, member: Size) {
 
   prove every i, other in ends.members {
     @links[other] is some(link) and link.next == ends.members.get(i + 1)
-  } by {
-    cases i < at - 1, i < at
   }
 }
 
