@@ -25,7 +25,7 @@ pub fn Graph.view(self) -> View<N, E> {
 
 // The same view with every edge turned around.
 pub fn View.reversed(take self) -> View<N, E> {
-  claim identical(result.graph, @graph)
+  claim identical(result.graph, @graph) and result.is_reversed != @is_reversed
   claim every node: Node { result.has_node(node) == @has_node(node) }
   claim every arrow: Arrow {
     result.has_arrow(arrow)
@@ -231,9 +231,10 @@ pub spec fn View.has_arrow(self, arrow: Arrow) -> Bool {
     and not @hidden_edges.has(arrow.edge.id.slot)
 }
 
-// Whether this view has just those of another's edges whose ends it still shows.
+// Whether this view points the same way as another, and has just those of its edges whose ends it
+// still shows.
 pub spec fn View.hides_only_nodes_of(self, wider: View<N, E>) -> Bool {
-  identical(@graph, wider.graph) and every arrow: Arrow {
+  identical(@graph, wider.graph) and @is_reversed == wider.is_reversed and every arrow: Arrow {
     @has_arrow(arrow)
       == (wider.has_arrow(arrow) and @has_node(arrow.source) and @has_node(arrow.target))
   }

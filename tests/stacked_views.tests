@@ -62,6 +62,7 @@ test "a stack of views shows what plain lists do" (seed: u64, layers: Layers) {
       }
     }
 
+    expect view.is_reversed == picture.is_reversed
     expect_nodes(view, picture, trial)
     expect_edges(view, picture, trial)
   }

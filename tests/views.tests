@@ -29,6 +29,20 @@ test "a reversed view swaps each edge's ends, and reversing it again swaps them 
   expect view.reversed().source(intake) == well and graph.source(intake) == well
 }
 
+test "only reversing changes `is_reversed`, even if there's no edge to turn around" {
+  graph = if each(false, true) { plant().graph } else { Graph<Text, Int>.new() }
+  turns = each(0..4)
+  var view = graph.view()
+  for _ in 0..turns { view = view.reversed() }
+  is_odd = turns % 2 == 1
+
+  expect view.is_reversed == is_odd
+  expect view.without_nodes(graph.nodes().list()).is_reversed == is_odd
+  expect view.without_edges(graph.edges().map(arrow => arrow.edge)).is_reversed == is_odd
+  expect view.filter_nodes((_, _) => false).is_reversed == is_odd
+  expect view.filter_edges((_, _) => false).is_reversed == is_odd
+}
+
 test "a view that hides a node also hides its edges" {
   Plant { graph, pump, intake, outlet, bypass, .. } = plant()
   view = graph.view().without_nodes([pump])
