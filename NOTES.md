@@ -23,3 +23,5 @@
 - A view refuses what it hides as `hidden_node` or `hidden_edge`, and a stale handle as `unknown_node` or `unknown_edge`. Hiding something twice is fine, but hiding by a stale handle is refused.
 - A filter's test runs when the view is made, once for each thing that's still shown.
 - A handle prints as `node 7` or `edge 7`. A graph never uses a number twice for the same kind of handle, so compacting changes it.
+- Removing a node drops its edges' values. A refused call drops the value that it was given.
+- Compacting doesn't look inside values, so a handle that's kept in one has to be translated too.
