@@ -142,6 +142,27 @@ fn times_in(arrows: Arrows<Text, Text>, wanted: Arrow) -> Int {
   times
 }
 
+// A graph's counts are the lengths of its lists.
+pub fn list_graph(graph: Sample) -> (List<Node>, List<Arrow>) {
+  claim result.0.size == graph.node_count() and result.1.size == graph.edge_count()
+
+  (graph.nodes().list(), graph.edges().list())
+}
+
+// A node's lists are as long as its degrees, and are the ones that the edits' claims speak of.
+pub fn list_at_node(graph: Sample, node: Node) -> (List<Edge>, List<Edge>) {
+  claim succeeds == graph.has_node(node)
+  claim if succeeds {
+    result.0 == graph.edges_from(node) and result.1 == graph.edges_to(node)
+  }
+
+  claim if succeeds {
+    result.0.size == graph.out_degree(node) and result.1.size == graph.in_degree(node)
+  }
+
+  (graph.outgoing(node).map(arrow => arrow.edge), graph.incoming(node).map(arrow => arrow.edge))
+}
+
 // However a view was made, none of its lists has an edge of a node that it hides.
 pub fn lists_edge_of_hidden(view: View<Text, Text>, from: Node, hidden: Node, edge: Edge) -> Bool {
   claim if succeeds and not view.has_node(hidden) and view.graph.touches(edge, hidden) {

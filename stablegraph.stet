@@ -79,6 +79,7 @@ pub fn Graph.target(self, edge: Edge) -> Node fails Refused {
 // The number of edges that leave a node. A loop counts both here and in `in_degree`.
 pub fn Graph.out_degree(self, node: Node) -> Size fails Refused {
   claim fails == not @has_node(node)
+  claim if succeeds { result == @edges_from(node).size }
 
   @check_node(node)
   @by_source.size(node.id.slot)
@@ -87,6 +88,7 @@ pub fn Graph.out_degree(self, node: Node) -> Size fails Refused {
 // The number of edges that arrive at a node.
 pub fn Graph.in_degree(self, node: Node) -> Size fails Refused {
   claim fails == not @has_node(node)
+  claim if succeeds { result == @edges_to(node).size }
 
   @check_node(node)
   @by_target.size(node.id.slot)

@@ -5,12 +5,14 @@
 //
 // Each iterator has a spec function `will_give`, which says what's still to come. Its `next` gives
 // one of those items and takes it off, and only ends when none is left, so each comes exactly once.
+// Its `remaining` has the same items in order, for the claims about order and length.
 
 part of stablegraph
 
 // Every node, in the order of their slots.
 pub fn Graph.nodes(self) -> Nodes<N> {
   claim every node: Node { result.will_give(node) == @has_node(node) }
+  claim result.remaining().size == @node_count()
 
   Nodes { arena: @node_arena, next_slot: 0 }
 }
@@ -18,6 +20,7 @@ pub fn Graph.nodes(self) -> Nodes<N> {
 // Every edge, in the order of their slots.
 pub fn Graph.edges(self) -> Arrows<N, E> {
   claim every arrow: Arrow { result.will_give(arrow) == @has_arrow(arrow) }
+  claim result.remaining().size == @edge_count()
 
   Arrows { graph: self, left: :from_slot(0) }
 }
@@ -30,6 +33,8 @@ pub fn Graph.outgoing(self, node: Node) -> Arrows<N, E> fails Refused {
       result.will_give(arrow) == (@has_arrow(arrow) and arrow.source == node)
     }
   }
+
+  claim if succeeds { result.remaining_edges() == @edges_from(node) }
 
   @check_node(node)
   Arrows { graph: self, left: :chain(@by_source.walk(node.id.slot)) }
@@ -44,6 +49,8 @@ pub fn Graph.incoming(self, node: Node) -> Arrows<N, E> fails Refused {
     }
   }
 
+  claim if succeeds { result.remaining_edges() == @edges_to(node) }
+
   @check_node(node)
   Arrows { graph: self, left: :chain(@by_target.walk(node.id.slot)) }
 }
@@ -52,6 +59,10 @@ pub type Nodes<N: Owned> { arena: read Arena<N>, next_slot: Size }
 
 pub spec fn Nodes.will_give(self, node: Node) -> Bool {
   @arena.has(node.id) and node.id.slot >= @next_slot
+}
+
+pub spec fn Nodes.remaining(self) -> List<Node> {
+  @arena.ids_from(@next_slot).map(id => Node { id })
 }
 
 pub Nodes<N> is Iterator {
@@ -64,6 +75,12 @@ pub Nodes<N> is Iterator {
       every node: Node { not @will_give(node) }
     }
 
+    claim if result is some(node) {
+      (old self).remaining() == [node] + @remaining()
+    } else {
+      (old self).remaining() == [] and @remaining() == []
+    }
+
     id = try @arena.first_from(@next_slot)
     @next_slot = id.slot + 1
     Node { id }
@@ -71,6 +88,9 @@ pub Nodes<N> is Iterator {
 }
 
 pub type Arrows<N: Owned, E: Owned> { graph: read Graph<N, E>, left: EdgesLeft }
+  claim if @left is :chain(walk) {
+    every slot in walk.rest { @graph.edge_at(slot) is not none }
+  }
 
 type EdgesLeft = from_slot(Size) | chain(Walk)
 
@@ -82,6 +102,17 @@ pub spec fn Arrows.will_give(self, arrow: Arrow) -> Bool {
   }
 }
 
+pub spec fn Arrows.remaining_edges(self) -> List<Edge> {
+  match @left {
+    :from_slot(start) => @graph.edge_arena.ids_from(start).map(id => Edge { id })
+    :chain(walk) => edges_in(@graph.edge_arena, walk.rest)
+  }
+}
+
+pub spec fn Arrows.remaining(self) -> List<Arrow> {
+  @remaining_edges().map(edge => @graph.with_ends(edge))
+}
+
 pub Arrows<N, E> is Iterator {
   fn next(edit self) -> Arrow? {
     claim every arrow: Arrow {
@@ -90,6 +121,12 @@ pub Arrows<N, E> is Iterator {
 
     claim if result is none {
       every arrow: Arrow { not @will_give(arrow) }
+    }
+
+    claim if result is some(arrow) {
+      (old self).remaining() == [arrow] + @remaining()
+    } else {
+      (old self).remaining() == [] and @remaining() == []
     }
 
     slot = match edit @left {

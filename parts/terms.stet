@@ -27,6 +27,17 @@ pub spec fn Graph.touches(self, edge: Edge, node: Node) -> Bool {
   @source_of(edge) == node or @target_of(edge) == node
 }
 
+// A node's outgoing and incoming edges, in the order that it lists them. Each is empty for a handle
+// that's refused.
+
+pub spec fn Graph.edges_from(self, node: Node) -> List<Edge> {
+  if @has_node(node) { edges_in(@edge_arena, @by_source.members(node.id.slot)) } else { [] }
+}
+
+pub spec fn Graph.edges_to(self, node: Node) -> List<Edge> {
+  if @has_node(node) { edges_in(@edge_arena, @by_target.members(node.id.slot)) } else { [] }
+}
+
 // Whether a handle is refused, and is too old for the graph to issue from now on.
 pub spec fn Graph.has_retired_node(self, node: Node) -> Bool { @node_arena.has_retired(node.id) }
 pub spec fn Graph.has_retired_edge(self, edge: Edge) -> Bool { @edge_arena.has_retired(edge.id) }
@@ -87,5 +98,18 @@ spec fn chains_every_edge<N: Owned, E: Owned>(
       some(chain) => edges.id_at(slot) is not none and nodes.id_at(chain) is not none
       none => edges.id_at(slot) is none
     }
+  }
+}
+
+spec fn edges_in<E: Owned>(edges: Arena<E>, slots: [Size]) -> List<Edge> {
+  slots.map(slot => Edge { id: edges.id_in(slot) })
+}
+
+// An edge with its ends, which mean nothing unless the graph has that edge.
+spec fn Graph.with_ends(self, edge: Edge) -> Arrow {
+  Arrow {
+    edge,
+    source: Node { id: @node_arena.id_in(@by_source.chain_of(edge.id.slot) else 0) },
+    target: Node { id: @node_arena.id_in(@by_target.chain_of(edge.id.slot) else 0) },
   }
 }

@@ -40,6 +40,22 @@ pub fn Arena.id_at(self, slot: Size) -> Id? {
   Id { slot, stamp: entry.stamp }
 }
 
+// The ids in the slots from this one on, in order.
+pub spec fn Arena.ids_from(self, start: Size) -> List<Id> {
+  decreases @slots.size - start
+  claim if start <= @slots.size {
+    result.size == @slots.size - start - @slots[start..].count(slot => slot is none)
+  }
+
+  claim result.size <= max(@slots.size - start, 0)
+
+  if start >= @slots.size { return [] }
+  if @id_at(start) is some(id) { [id] + @ids_from(start + 1) } else { @ids_from(start + 1) }
+}
+
+// The id in a slot. For an empty slot, it's one that names nothing.
+pub spec fn Arena.id_in(self, slot: Size) -> Id { @id_at(slot) else Id { slot, stamp: -1 } }
+
 // The id in the first slot that's in use, at or after this one.
 pub fn Arena.first_from(self, start: Size) -> Id? {
   claim if result is some(id) { id.slot >= start and @has(id) }
@@ -47,7 +63,15 @@ pub fn Arena.first_from(self, start: Size) -> Id? {
     if slot >= start and @id_at(slot) is not none { result is some(id) and id.slot <= slot }
   }
 
+  claim if result is some(id) {
+    @ids_from(start) == [id] + @ids_from(id.slot + 1)
+  } else {
+    @ids_from(start) == []
+  }
+
   for slot in start..@slots.size {
+    invariant @ids_from(start) == @ids_from(slot)
+
     if @id_at(slot) is some(id) { return id }
   }
 
