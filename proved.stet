@@ -163,6 +163,23 @@ pub fn list_at_node(graph: Sample, node: Node) -> (List<Edge>, List<Edge>) {
   (graph.outgoing(node).map(arrow => arrow.edge), graph.incoming(node).map(arrow => arrow.edge))
 }
 
+// A view's counts are the lengths of its lists.
+pub fn list_view(view: View<Text, Text>) -> (List<Node>, List<Arrow>) {
+  claim result.0.size == view.node_count() and result.1.size == view.edge_count()
+
+  (view.nodes().list(), view.edges().list())
+}
+
+// So are its degrees.
+pub fn list_view_at_node(view: View<Text, Text>, node: Node) -> (List<Arrow>, List<Arrow>) {
+  claim succeeds == view.has_node(node)
+  claim if succeeds {
+    result.0.size == view.out_degree(node) and result.1.size == view.in_degree(node)
+  }
+
+  (view.outgoing(node).list(), view.incoming(node).list())
+}
+
 // However a view was made, none of its lists has an edge of a node that it hides.
 pub fn lists_edge_of_hidden(view: View<Text, Text>, from: Node, hidden: Node, edge: Edge) -> Bool {
   claim if succeeds and not view.has_node(hidden) and view.graph.touches(edge, hidden) {

@@ -4,12 +4,14 @@ part of stablegraph
 
 pub fn View.nodes(self) -> ViewNodes<N, E> {
   claim every node: Node { result.will_give(node) == @has_node(node) }
+  claim result.remaining() == @shown_nodes(@graph.nodes().remaining())
 
   ViewNodes { view: self, left: @graph.nodes() }
 }
 
 pub fn View.edges(self) -> ViewArrows<N, E> {
   claim every arrow: Arrow { result.will_give(arrow) == @has_arrow(arrow) }
+  claim result.remaining() == @shown_arrows(@graph.edges().remaining())
 
   ViewArrows { view: self, left: @graph.edges() }
 }
@@ -42,16 +44,39 @@ pub fn View.incoming(self, node: Node) -> ViewArrows<N, E> fails Refused {
 
 // Unlike the graph, a view keeps no totals, so these four count on each call.
 
-pub fn View.node_count(self) -> Int { @nodes().count() }
-pub fn View.edge_count(self) -> Int { @edges().count() }
-pub fn View.out_degree(self, node: Node) -> Int fails Refused { @outgoing(node).count() }
-pub fn View.in_degree(self, node: Node) -> Int fails Refused { @incoming(node).count() }
+pub fn View.node_count(self) -> Int {
+  claim result == @nodes().remaining().size
+
+  @nodes().count()
+}
+
+pub fn View.edge_count(self) -> Int {
+  claim result == @edges().remaining().size
+
+  @edges().count()
+}
+
+pub fn View.out_degree(self, node: Node) -> Int fails Refused {
+  claim fails == not @has_node(node)
+  claim if succeeds { result == @outgoing(node).remaining().size }
+
+  @outgoing(node).count()
+}
+
+pub fn View.in_degree(self, node: Node) -> Int fails Refused {
+  claim fails == not @has_node(node)
+  claim if succeeds { result == @incoming(node).remaining().size }
+
+  @incoming(node).count()
+}
 
 pub type ViewNodes<N: Owned, E: Owned> { view: read View<N, E>, left: Nodes<N> }
 
 pub spec fn ViewNodes.will_give(self, node: Node) -> Bool {
   @left.will_give(node) and not @view.hidden_nodes.has(node.id.slot)
 }
+
+pub spec fn ViewNodes.remaining(self) -> List<Node> { @view.shown_nodes(@left.remaining()) }
 
 pub ViewNodes<N, E> is Iterator {
   fn next(edit self) -> Node? {
@@ -63,7 +88,16 @@ pub ViewNodes<N, E> is Iterator {
       every node: Node { not @will_give(node) }
     }
 
+    claim if result is some(node) {
+      (old self).remaining() == [node] + @remaining()
+    } else {
+      (old self).remaining() == [] and @remaining() == []
+    }
+
     loop {
+      invariant @remaining() == (old self).remaining()
+      decreases @left.remaining().size
+
       node = try @left.next()
       if not @view.hidden_nodes.has(node.id.slot) { return node }
     }
@@ -76,6 +110,8 @@ pub spec fn ViewArrows.will_give(self, arrow: Arrow) -> Bool {
   @left.will_give(@view.orient(arrow)) and not @view.hides(arrow)
 }
 
+pub spec fn ViewArrows.remaining(self) -> List<Arrow> { @view.shown_arrows(@left.remaining()) }
+
 pub ViewArrows<N, E> is Iterator {
   fn next(edit self) -> Arrow? {
     claim every arrow: Arrow {
@@ -86,7 +122,16 @@ pub ViewArrows<N, E> is Iterator {
       every arrow: Arrow { not @will_give(arrow) }
     }
 
+    claim if result is some(arrow) {
+      (old self).remaining() == [arrow] + @remaining()
+    } else {
+      (old self).remaining() == [] and @remaining() == []
+    }
+
     loop {
+      invariant @remaining() == (old self).remaining()
+      decreases @left.remaining().size
+
       arrow = try @left.next()
       if not @view.hides(arrow) { return @view.orient(arrow) }
     }
@@ -100,4 +145,14 @@ fn View.orient(self, arrow: Arrow) -> Arrow {
   } else {
     arrow
   }
+}
+
+// What a view makes of one of the graph's lists.
+
+spec fn View.shown_nodes(self, nodes: [Node]) -> List<Node> {
+  nodes.filter(node => not @hidden_nodes.has(node.id.slot))
+}
+
+spec fn View.shown_arrows(self, arrows: [Arrow]) -> List<Arrow> {
+  arrows.filter(arrow => not @hides(arrow)).map(arrow => @orient(arrow))
 }
