@@ -5,6 +5,7 @@
 pub module
 
 must only panic explicitly
+must terminate
 
 part parts/terms, parts/listing, parts/rewiring, parts/compacting, parts/views, parts/view_listing
 

@@ -86,24 +86,23 @@ pub fn View.filter_nodes<N: Owned, E: Owned, F>(
     }
   }
 
+  // Both filters loop over slots, so that they plainly end and can't panic. An iterator would need
+  // claims to show that, and those aren't proved for a user's own `keep`.
   var hidden = copy @hidden_nodes
-  for node in @nodes() {
-    invariant every other: Node {
-      if _rest.will_give(other) { @has_node(other) }
-    }
-
-    invariant every slot: Size {
-      if @hidden_nodes.has(slot) { hidden.has(slot) }
+  for slot in 0..@graph.node_arena.slot_count() {
+    invariant every other: Size {
+      if @hidden_nodes.has(other) { hidden.has(other) }
     }
 
     invariant every other: Node {
       if @has_node(other) and @graph.node_value(other) is some(value) {
-        hidden.has(other.id.slot) == not (_rest.will_give(other) or keep(other, value) returns true)
+        hidden.has(other.id.slot) == not (other.id.slot >= slot or keep(other, value) returns true)
       }
     }
 
-    value = @graph.node_arena.get(node.id) else panic("a listed node is in the graph")
-    if not keep(node, value) { hidden.add(node.id.slot) }
+    if @node_at(slot) is some(node) and @graph.node_arena.get(node.id) is some(value) {
+      if not keep(node, value) { hidden.add(slot) }
+    }
   }
 
   View { ..self, hidden_nodes: hidden }
@@ -125,20 +124,17 @@ pub fn View.filter_edges<N: Owned, E: Owned, F>(
   }
 
   var hidden = copy @hidden_edges
-  for arrow in @edges() {
-    invariant every other: Arrow {
-      if _rest.will_give(other) { @has_arrow(other) }
-    }
-
+  for slot in 0..@graph.edge_arena.slot_count() {
     invariant every other: Arrow {
       if @has_arrow(other) and @graph.edge_value(other.edge) is some(value) {
         hidden.has(other.edge.id.slot)
-          == not (_rest.will_give(other) or keep(other, value) returns true)
+          == not (other.edge.id.slot >= slot or keep(other, value) returns true)
       }
     }
 
-    value = @graph.edge_arena.get(arrow.edge.id) else panic("a listed edge is in the graph")
-    if not keep(arrow, value) { hidden.add(arrow.edge.id.slot) }
+    if @arrow_at(slot) is some(arrow) and @graph.edge_arena.get(arrow.edge.id) is some(value) {
+      if not keep(arrow, value) { hidden.add(slot) }
+    }
   }
 
   View { ..self, hidden_edges: hidden }
@@ -192,6 +188,17 @@ pub fn View.target(self, edge: Edge) -> Node fails Refused {
 
   @check_edge(edge)
   if @is_reversed { @graph.source(edge) } else { @graph.target(edge) }
+}
+
+// The node in a slot, if there's one that the view shows.
+fn View.node_at(self, slot: Size) -> Node? {
+  if @hidden_nodes.has(slot) { none } else { @graph.node_at(slot) }
+}
+
+// The edge in a slot as it points in this view, if there's one that the view shows.
+fn View.arrow_at(self, slot: Size) -> Arrow? {
+  arrow = try @graph.arrow_at(slot)
+  if @hides(arrow) { none } else { @orient(arrow) }
 }
 
 fn View.hides(self, arrow: Arrow) -> Bool {

@@ -106,6 +106,26 @@ test "filters go by the values, and are only asked about what's still shown" {
   expect view.filter_nodes((_, name) => name != "pump").edge_count() == 0
 }
 
+test "an edge filter is asked once about each edge that's shown, as it points in the view" {
+  var site = plant()
+  spare = site.graph.add_edge(site.well, site.tank, 1)
+  worn = site.graph.add_edge(site.well, site.tank, 2)
+  last = site.graph.add_edge(site.tank, site.well, 3)
+  _ = site.graph.remove_edge(worn)
+
+  var asked = List<(Arrow, Int)>()
+  view = site.graph.view().reversed().without_nodes([site.pump]).without_edges([spare])
+  _ = view.filter_edges((arrow, flow) => {
+    asked.push((arrow, flow))
+    true
+  })
+
+  expect asked == [
+    (Arrow { edge: site.bypass, source: site.tank, target: site.well }, 5),
+    (Arrow { edge: last, source: site.well, target: site.tank }, 3),
+  ]
+}
+
 data NoReading {}
 
 test "a filter's own failure reaches the caller" {
