@@ -25,3 +25,4 @@
 - A handle prints as `node 7` or `edge 7`. A graph never uses a number twice for the same kind of handle, so compacting changes it.
 - Removing a node drops its edges' values. A refused call drops the value that it was given.
 - Compacting doesn't look inside values, so a handle that's kept in one has to be translated too.
+- A graph that has used all 2^63 numbers for one kind of handle stops the program, as if memory had run out.

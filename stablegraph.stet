@@ -4,7 +4,7 @@
 
 pub module
 
-must only panic explicitly
+must not panic
 must terminate
 
 part parts/terms, parts/listing, parts/rewiring, parts/compacting, parts/views, parts/view_listing
@@ -66,7 +66,7 @@ pub fn Graph.source(self, edge: Edge) -> Node fails Refused {
   claim if succeeds { result == @source_of(edge) and @has_node(result) }
 
   @check_edge(edge)
-  @end_at(@by_source, edge.id.slot) else panic("every edge has a source")
+  @end_at(@by_source, edge.id.slot) else never
 }
 
 pub fn Graph.target(self, edge: Edge) -> Node fails Refused {
@@ -74,7 +74,7 @@ pub fn Graph.target(self, edge: Edge) -> Node fails Refused {
   claim if succeeds { result == @target_of(edge) and @has_node(result) }
 
   @check_edge(edge)
-  @end_at(@by_target, edge.id.slot) else panic("every edge has a target")
+  @end_at(@by_target, edge.id.slot) else never
 }
 
 // The number of edges that leave a node. A loop counts both here and in `in_degree`.

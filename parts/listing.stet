@@ -138,7 +138,7 @@ pub Arrows<N, E> is Iterator {
       :chain(walk) => try walk.next()
     }
 
-    @graph.arrow_at(slot) else panic("a chain holds only edges, and every edge has two ends")
+    @graph.arrow_at(slot) else never
   }
 }
 

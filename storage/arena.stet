@@ -94,7 +94,7 @@ pub fn Arena.add(edit self, take value: T) -> Id {
   claim @is_unchanged_apart_from(old self, result.slot)
 
   stamp = @next_stamp
-  @next_stamp += 1
+  @next_stamp = stamp_after(stamp, 1)
   if @vacant.pop() is some(slot) {
     @slots[slot] = Entry { stamp, value }
     return Id { slot, stamp }
@@ -103,6 +103,10 @@ pub fn Arena.add(edit self, take value: T) -> Id {
   @slots.push(Entry { stamp, value })
   Id { slot: @slots.size - 1, stamp }
 }
+
+// The next stamp, once this many have been issued. Reusing one could revive a stale id, so an arena
+// that has used all 2^63, which takes centuries, stops the program as a full List does.
+fn stamp_after(first: Int, issued: Size) -> Int { first.checked_add(issued) else out_of_memory() }
 
 pub fn Arena.remove(edit self, id: Id) -> T {
   require @has(id)
@@ -166,7 +170,7 @@ pub fn Arena.compact(edit self) -> Moves {
 
   size = @size()
   first_stamp = @next_stamp
-  @next_stamp = first_stamp.checked_add(size) else panic("2^63 stamps would take centuries to use")
+  @next_stamp = stamp_after(first_stamp, size)
 
   var slots = List<Entry<T>?>(), old_ids = List<Id>(), new_slots = List<Size?>()
   slots.reserve(size)

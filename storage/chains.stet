@@ -4,6 +4,9 @@
 // A graph has one Chains for its outgoing edges and one for its incoming ones. There a chain's
 // number is a node's slot, and a member's is an edge's.
 
+// stablegraph.stet's line covers this too, but `stet add` only goes by this module's own.
+must not panic
+
 import ./arena { Moves }
 
 type Link { chain: Size, previous: Size?, next: Size? }
@@ -87,13 +90,17 @@ pub fn Chains.push(edit self, chain: Size, member: Size) {
     other == chain or @members(other) == (old self).members(other)
   }
 
+  // A chain has no more members than there are links, so its size can't overflow.
+  proof pigeonhole_in_range(@members(chain), other => other, 0, @links.size)
+
   @chains.grow_to(chain + 1, Chain {})
   @links.grow_to(member + 1, none)
 
   edit ends = @chains[chain]
   @links[member] = Link { chain, previous: ends.last, next: none }
   if ends.last is some(last) {
-    link_at(edit @links, last).next = member
+    edit link = @links[last] else never
+    link.next = member
   } else {
     ends.first = member
   }
@@ -122,13 +129,15 @@ pub fn Chains.remove(edit self, member: Size) {
   prove was[at] == member and previous == was.get(at - 1) and next == was.get(at + 1)
 
   if previous is some(before) {
-    link_at(edit @links, before).next = next
+    edit link = @links[before] else never
+    link.next = next
   } else {
     ends.first = next
   }
 
   if next is some(after) {
-    link_at(edit @links, after).previous = previous
+    edit link = @links[after] else never
+    link.previous = previous
   } else {
     ends.last = previous
   }
@@ -178,7 +187,8 @@ pub fn Chains.move_all(edit self, from: Size, to: Size) {
   }
 }
 
-// The same chains in the same order, once the arenas that number them have been compacted.
+// The same chains in the same order, once the arenas that number them have been compacted. It has
+// just the chains and members that were given new numbers.
 pub fn Chains.renumbered(self, chain_moves: Moves, member_moves: Moves) -> Chains {
   claim every member: Size {
     result.chain_of(member) == @moved_chain_of(member, chain_moves, member_moves)
@@ -211,7 +221,7 @@ pub fn Chains.renumbered(self, chain_moves: Moves, member_moves: Moves) -> Chain
               }
       }
 
-      moved.push(chain, member_moves.new_slot(old_member) else panic("every member was moved"))
+      if member_moves.new_slot(old_member) is some(member) { moved.push(chain, member) }
     }
   }
 
@@ -229,11 +239,6 @@ pub spec fn Chains.moved_chain_of(
   chain_moves.new_slot(try @chain_of(id.slot))
 }
 
-fn link_at(links: [Link?], member: Size) -> edit Link {
-  edit slot = links.get(member) else panic("a member's neighbors are members")
-  slot else panic("a member's neighbors have links")
-}
-
 // Goes along one chain, from its first member to its last.
 pub type Walk { chains: read Chains, at: Size?, pub readonly rest: ProofOnly<List<Size>> }
   claim @at == @rest.get(0)
@@ -243,7 +248,7 @@ pub type Walk { chains: read Chains, at: Size?, pub readonly rest: ProofOnly<Lis
   }
 
 pub fn Chains.walk(self, chain: Size) -> Walk {
-  claim result.rest == @members(chain)
+  claim result.rest == @members(chain) and result.rest.size == @size(chain)
   claim every member: Size { result.rest.has(member) == (@chain_of(member) == chain) }
 
   Walk { chains: self, at: @first(chain), rest: proof_only(@members(chain)) }
