@@ -174,14 +174,14 @@ pub fn Chains.move_all(edit self, from: Size, to: Size) {
       == if (old self).chain_of(member) == from { some(to) } else { (old self).chain_of(member) }
   }
 
-  while @first(from) is some(member) {
+  for moved in 0..@size(from) {
+    invariant @size(from) == (old self).size(from) - moved
     invariant every other: Size {
       @chain_of(other) == (old self).chain_of(other)
         or ((old self).chain_of(other) == from and @chain_of(other) == to)
     }
 
-    decreases @size(from)
-
+    member = @first(from) else never
     @remove(member)
     @push(to, member)
   }
@@ -204,9 +204,11 @@ pub fn Chains.renumbered(self, chain_moves: Moves, member_moves: Moves) -> Chain
         == if wanted is some(number) and number < chain { wanted } else { none }
     }
 
-    for old_member in @walk(id.slot) {
+    var walk = @walk(id.slot)
+    for done in 0..@size(id.slot) {
+      invariant walk.rest == @members(id.slot)[done..]
       invariant every member: Size {
-        if _rest.rest.has(member) { @chain_of(member) == id.slot }
+        if walk.rest.has(member) { @chain_of(member) == id.slot }
       }
 
       invariant every member: Size {
@@ -214,13 +216,14 @@ pub fn Chains.renumbered(self, chain_moves: Moves, member_moves: Moves) -> Chain
         moved.chain_of(member)
           == if wanted is some(number)
               and number <= chain
-              and not _rest.rest.has(member_moves.old_ids[member].slot) {
+              and not walk.rest.has(member_moves.old_ids[member].slot) {
                 wanted
               } else {
                 none
               }
       }
 
+      old_member = walk.next() else never
       if member_moves.new_slot(old_member) is some(member) { moved.push(chain, member) }
     }
   }

@@ -1,0 +1,45 @@
+#!/bin/sh
+# Adds the package to a new program, as a user would. It must bring no warning of panics or endless
+# loops, and the program must be able to promise that it has neither, with types of its own.
+set -eu
+
+package=$PWD
+program=$(mktemp -d)
+trap 'rm -rf "$program"' EXIT
+cd "$program"
+stet new . tool empty
+
+stet add "$package" local/stablegraph > added.txt 2>&1 || { cat added.txt; exit 1; }
+if grep -E 'panic|may not terminate' added.txt; then exit 1; fi
+
+cat > src/main.stet <<'END'
+must not panic
+must terminate
+
+import local/stablegraph { Graph }
+
+unique type Station { name: Text }
+data Track { km: F64 }
+
+fn main() {
+  var map = Graph<Station, Track>.new()
+  east = map.add_node(Station { name: "east" })
+  line = map.add_edge(east, east, Track { km: 2.5 })
+  west = map.split_node(east, Station { name: "west" }, incoming: [line])
+  halt = map.subdivide_edge(line, Station { name: "halt" }, Track { km: 1.5 }).middle
+  _ = map.merge_nodes(west, halt)
+
+  open = map.view().reversed().filter_nodes((_, station) => station.name != "halt")
+  long = open.filter_edges((_, track) => track.km > 2.0)
+  for arrow in long.outgoing(west) { Console.print(long.node(arrow.target).name) }
+  Console.print("{long.node_count()} stations, {long.edge_count()} track")
+
+  _ = map.remove_node(west)
+  _ = map.compact()
+  for node in map.nodes() { Console.print(map.node(node).name) }
+}
+END
+
+stet prove
+stet run src/main.stet > printed.txt
+printf 'east\n2 stations, 1 track\neast\n' | diff - printed.txt
