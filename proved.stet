@@ -26,6 +26,7 @@ pub fn write_node(edit graph: Sample, node: Node, value: Text) {
   claim if succeeds { graph.node_value(node) == value } else { identical(graph, old graph) }
   claim every other: Node { other == node or graph.keeps_node(old graph, other) }
   claim graph.keeps_every_edge(old graph) and graph.revives_nothing(old graph)
+  claim every other: Node { graph.keeps_lists(old graph, other) }
 
   graph.node(node) = value
 }
@@ -36,6 +37,7 @@ pub fn write_edge(edit graph: Sample, edge: Edge, value: Text) {
   claim graph.target_of(edge) == (old graph).target_of(edge)
   claim every other: Edge { other == edge or graph.keeps_edge(old graph, other) }
   claim graph.keeps_every_node(old graph) and graph.revives_nothing(old graph)
+  claim every node: Node { graph.keeps_lists(old graph, node) }
 
   graph.edge(edge) = value
 }

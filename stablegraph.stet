@@ -8,6 +8,7 @@ must not panic
 must terminate
 
 part parts/terms, parts/listing, parts/rewiring, parts/compacting, parts/views, parts/view_listing
+part parts/lemmas
 
 import bitset { BitSet }
 import ./handles
@@ -97,6 +98,7 @@ pub fn Graph.in_degree(self, node: Node) -> Size fails Refused {
 
 pub fn Graph.add_node(edit self, take value: N) -> Node {
   claim @adds_node(old self, result, value) and @keeps_every_edge(old self)
+  claim every node: Node { @keeps_lists(old self, node) }
 
   Node { id: @node_arena.add(value) }
 }
@@ -114,6 +116,16 @@ pub fn Graph.add_edge(edit self, source: Node, target: Node, take value: E) -> E
   }
 
   claim @keeps_every_node(old self)
+
+  // It goes last at both of its ends.
+  claim if succeeds {
+    every node: Node {
+      @edges_from(node)
+          == (old self).edges_from(node) + (if node == source { [result] } else { [] })
+        and @edges_to(node)
+          == (old self).edges_to(node) + (if node == target { [result] } else { [] })
+    }
+  }
 
   @check_node(source)
   @check_node(target)
@@ -135,6 +147,9 @@ pub fn Graph.remove_edge(edit self, edge: Edge) -> E fails Refused {
 
   claim every other: Edge { other == edge or @keeps_edge(old self, other) }
   claim @keeps_every_node(old self)
+  claim if succeeds { @keeps_order_of_rest(old self) } by {
+    removal_keeps_order(old self, self, edge)
+  }
 
   @check_edge(edge)
   @by_source.remove(edge.id.slot)
@@ -161,16 +176,21 @@ pub fn Graph.remove_node(edit self, node: Node) -> N fails Refused {
     }
   }
 
+  claim @keeps_order_of_rest(old self)
+
   @check_node(node)
   while @any_edge_at(node) is some(edge) {
     invariant @keeps_every_node(old self) and @revives_nothing(old self)
+    invariant @keeps_order_of_rest(old self)
     invariant every other: Edge {
       @keeps_edge(old self, other) or ((old self).touches(other, node) and @has_retired_edge(other))
     }
 
     decreases @edge_count()
 
+    spec between = self
     _ = @remove_edge(edge)
+    proof order_is_kept_twice(old self, between, self)
   }
 
   @node_arena.remove(node.id)

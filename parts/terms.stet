@@ -87,6 +87,19 @@ pub spec fn Graph.keeps_edge_values(self, before: Graph<N, E>) -> Bool {
     and every edge: Edge { identical(@edge_value(edge), before.edge_value(edge)) }
 }
 
+// Whether a node lists the same edges as it did, in the same order.
+pub spec fn Graph.keeps_lists(self, before: Graph<N, E>, node: Node) -> Bool {
+  @edges_from(node) == before.edges_from(node) and @edges_to(node) == before.edges_to(node)
+}
+
+// Whether each node lists the edges that are left in the order that it did.
+pub spec fn Graph.keeps_order_of_rest(self, before: Graph<N, E>) -> Bool {
+  every node: Node {
+    @edges_from(node) == before.edges_from(node).filter(edge => @has_edge(edge))
+      and @edges_to(node) == before.edges_to(node).filter(edge => @has_edge(edge))
+  }
+}
+
 // Whether every edge is in the chain of a node that exists, and the chains hold nothing else.
 spec fn chains_every_edge<N: Owned, E: Owned>(
   ends: Chains,

@@ -56,6 +56,13 @@ pub spec fn Chains.members(self, chain: Size) -> [Size] {
   if chain < @chains.size { @chains[chain].members } else { [] }
 }
 
+// Whether the chains are as they were before, in the same order, but without one member.
+pub spec fn Chains.drops(self, before: Chains, member: Size) -> Bool {
+  every chain: Size {
+    @members(chain) == before.members(chain).filter(other => other != member)
+  }
+}
+
 pub fn Chains.chain_of(self, member: Size) -> Size? { (try @links.get(member))?.chain }
 
 pub fn Chains.size(self, chain: Size) -> Size {
@@ -122,6 +129,8 @@ pub fn Chains.remove(edit self, member: Size) {
     @size(chain) == (old self).size(chain) - Int((old self).chain_of(member) == chain)
   }
 
+  claim @drops(old self, member)
+
   Link { chain, previous, next } = @links[member].take() else never
   edit ends = @chains[chain]
   spec was = ends.members
@@ -150,6 +159,13 @@ pub fn Chains.remove(edit self, member: Size) {
 
   prove every i, other in ends.members {
     @links[other] is some(link) and link.next == ends.members.get(i + 1)
+  }
+
+  prove every number: Size {
+    (old self).members(number).filter(other => other != member)
+      == if number == chain { was.without(at) } else { (old self).members(number) }
+  } by {
+    filtered_out((old self).members(number), member)
   }
 }
 
@@ -277,4 +293,19 @@ pub spec fn Walk.remaining(self) -> [Size] { @rest }
 // A member is in its own chain exactly once, and isn't in any other.
 pub proof fn each_is_listed_once(chains: Chains, chain: Size, member: Size) {
   claim chains.members(chain).count_of(member) == Int(chains.chain_of(member) == chain)
+}
+
+// Filtering a member out of a list that has no repeats takes it from its one place, if it has one.
+proof fn filtered_out(members: [Size], member: Size) {
+  require members.all_distinct(other => other)
+  claim members.filter(other => other != member)
+    == if members.find(member) is some(at) { members.without(at) } else { members }
+
+  if members.find(member) is some(at) {
+    prove members == members[..at] + [member] + members[at + 1..]
+    filter_all(members[..at], other => other != member)
+    filter_all(members[at + 1..], other => other != member)
+  } else {
+    filter_all(members, other => other != member)
+  }
 }

@@ -1,0 +1,97 @@
+// Facts about lists that the proofs of order need. None of this is compiled.
+
+part of stablegraph
+
+// Leaving slots out of a chain leaves their edges out of its list, if the others stay as they were.
+proof fn edges_in_filtered<E: Owned>(
+  before: Arena<E>,
+  after: Arena<E>,
+  slots: [Size],
+  keeps_slot: fn(Size) -> Bool,
+  keeps_edge: fn(Edge) -> Bool,
+) {
+  require every slot in slots {
+    keeps_slot(slot) == keeps_edge(Edge { id: before.id_in(slot) })
+  }
+
+  require every slot in slots {
+    not keeps_slot(slot) or after.id_in(slot) == before.id_in(slot)
+  }
+
+  claim edges_in(after, slots.filter(keeps_slot)) == edges_in(before, slots).filter(keeps_edge)
+}
+
+// A filter makes no difference if a stricter one follows it.
+proof fn filtered_twice<T: Exact>(items: [T], loose: fn(T) -> Bool, strict: fn(T) -> Bool) {
+  require every item in items { loose(item) or not strict(item) }
+  claim identical(items.filter(loose).filter(strict), items.filter(strict))
+}
+
+// Taking an edge's slot out of the chains and the arena keeps the other edges in order.
+proof fn removal_keeps_order<N: Owned, E: Owned>(
+  before: Graph<N, E>,
+  after: Graph<N, E>,
+  removed: Edge,
+) {
+  require after.edge_arena.is_unchanged_apart_from(before.edge_arena, removed.id.slot)
+  require after.edge_arena.id_at(removed.id.slot) is none
+  require identical(after.node_arena, before.node_arena)
+  require after.by_source.drops(before.by_source, removed.id.slot)
+  require after.by_target.drops(before.by_target, removed.id.slot)
+  claim after.keeps_order_of_rest(before)
+
+  prove every node: Node {
+    after.edges_from(node) == before.edges_from(node).filter(edge => after.has_edge(edge))
+  } by {
+    edges_in_filtered(
+      before.edge_arena,
+      after.edge_arena,
+      before.by_source.members(node.id.slot),
+      slot => slot != removed.id.slot,
+      edge => after.has_edge(edge),
+    )
+  }
+
+  prove every node: Node {
+    after.edges_to(node) == before.edges_to(node).filter(edge => after.has_edge(edge))
+  } by {
+    edges_in_filtered(
+      before.edge_arena,
+      after.edge_arena,
+      before.by_target.members(node.id.slot),
+      slot => slot != removed.id.slot,
+      edge => after.has_edge(edge),
+    )
+  }
+}
+
+// If two removals each keep the order of what's left, so do both together.
+proof fn order_is_kept_twice<N: Owned, E: Owned>(
+  first: Graph<N, E>,
+  second: Graph<N, E>,
+  third: Graph<N, E>,
+) {
+  require second.keeps_order_of_rest(first), third.keeps_order_of_rest(second)
+  require every edge: Edge { second.has_edge(edge) or not third.has_edge(edge) }
+  claim third.keeps_order_of_rest(first)
+
+  prove every node: Node {
+    third.edges_from(node) == first.edges_from(node).filter(edge => third.has_edge(edge))
+  } by {
+    filtered_twice(
+      first.edges_from(node),
+      edge => second.has_edge(edge),
+      edge => third.has_edge(edge),
+    )
+  }
+
+  prove every node: Node {
+    third.edges_to(node) == first.edges_to(node).filter(edge => third.has_edge(edge))
+  } by {
+    filtered_twice(
+      first.edges_to(node),
+      edge => second.has_edge(edge),
+      edge => third.has_edge(edge),
+    )
+  }
+}
