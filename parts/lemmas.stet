@@ -95,3 +95,29 @@ proof fn order_is_kept_twice<N: Owned, E: Owned>(
     )
   }
 }
+
+// Moving an edge's slot to a chain does the same to the lists of edges.
+proof fn move_keeps_order<E: Owned>(
+  edges: Arena<E>,
+  before: Chains,
+  after: Chains,
+  moved: Edge,
+  chain: Size,
+) {
+  require edges.has(moved.id), after.moves(before, chain, moved.id.slot)
+  claim every other: Size {
+    edges_in(edges, after.members(other))
+      == list_after_move(edges_in(edges, before.members(other)), moved, other == chain)
+  } by {
+    edges_in_filtered(
+      edges,
+      edges,
+      before.members(other),
+      slot => slot != moved.id.slot,
+      edge => edge != moved,
+    )
+    cases other == chain
+    prove edges_in(edges, before.members(other)).has(moved)
+      == (before.chain_of(moved.id.slot) == other)
+  }
+}

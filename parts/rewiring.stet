@@ -13,6 +13,15 @@ pub fn Graph.set_source(edit self, edge: Edge, source: Node) fails Refused {
   claim every other: Edge { other == edge or @keeps_edge(old self, other) }
   claim @keeps_every_node(old self) and @keeps_edge_values(old self)
 
+  claim every node: Node { @edges_to(node) == (old self).edges_to(node) }
+  claim if succeeds {
+    every node: Node {
+      @edges_from(node) == list_after_move((old self).edges_from(node), edge, node == source)
+    }
+  } by {
+    move_keeps_order(@edge_arena, old @by_source, @by_source, edge, source.id.slot)
+  }
+
   @check_edge(edge)
   @check_node(source)
   @by_source.move_to(source.id.slot, edge.id.slot)
@@ -28,6 +37,15 @@ pub fn Graph.set_target(edit self, edge: Edge, target: Node) fails Refused {
 
   claim every other: Edge { other == edge or @keeps_edge(old self, other) }
   claim @keeps_every_node(old self) and @keeps_edge_values(old self)
+
+  claim every node: Node { @edges_from(node) == (old self).edges_from(node) }
+  claim if succeeds {
+    every node: Node {
+      @edges_to(node) == list_after_move((old self).edges_to(node), edge, node == target)
+    }
+  } by {
+    move_keeps_order(@edge_arena, old @by_target, @by_target, edge, target.id.slot)
+  }
 
   @check_edge(edge)
   @check_node(target)
@@ -57,6 +75,16 @@ pub fn Graph.merge_nodes(edit self, kept: Node, absorbed: Node) -> N fails Refus
 
   claim every other: Node { other == absorbed or @keeps_node(old self, other) }
   claim @keeps_edge_values(old self)
+
+  // The absorbed node's edges go last, in their old order.
+  claim if succeeds {
+    @edges_from(kept) == (old self).edges_from(kept) + (old self).edges_from(absorbed)
+      and @edges_to(kept) == (old self).edges_to(kept) + (old self).edges_to(absorbed)
+  }
+
+  claim every other: Node {
+    other == kept or other == absorbed or @keeps_lists(old self, other)
+  }
 
   @check_node(kept)
   @check_node(absorbed)
@@ -156,6 +184,17 @@ pub fn Graph.subdivide_edge(
   claim if succeeds {
     every other: Edge {
       other == edge or other == result.second_half or @keeps_edge(old self, other)
+    }
+  }
+
+  // The first half keeps its place at the source, and the second goes last at the target.
+  claim if succeeds {
+    every node: Node {
+      node == result.middle
+        or (@edges_from(node) == (old self).edges_from(node)
+          and @edges_to(node)
+            == (old self).edges_to(node).filter(other => other != edge)
+              + (if (old self).target_of(edge) == node { [result.second_half] } else { [] }))
     }
   }
 

@@ -100,6 +100,15 @@ pub spec fn Graph.keeps_order_of_rest(self, before: Graph<N, E>) -> Bool {
   }
 }
 
+// What becomes of a node's list when an end of an edge is set to that node, or to another.
+pub spec fn list_after_move(edges: [Edge], moved: Edge, is_set_here: Bool) -> List<Edge> {
+  if is_set_here {
+    edges + (if edges.has(moved) { [] } else { [moved] })
+  } else {
+    edges.filter(edge => edge != moved)
+  }
+}
+
 // Whether every edge is in the chain of a node that exists, and the chains hold nothing else.
 spec fn chains_every_edge<N: Owned, E: Owned>(
   ends: Chains,

@@ -63,6 +63,15 @@ pub spec fn Chains.drops(self, before: Chains, member: Size) -> Bool {
   }
 }
 
+// Whether a member has gone to the end of a chain, unless it was in it, and the rest are in order.
+pub spec fn Chains.moves(self, before: Chains, chain: Size, member: Size) -> Bool {
+  @members(chain)
+      == before.members(chain) + (if before.chain_of(member) == chain { [] } else { [member] })
+    and every number: Size {
+      number == chain or @members(number) == before.members(number).filter(other => other != member)
+    }
+}
+
 pub fn Chains.chain_of(self, member: Size) -> Size? { (try @links.get(member))?.chain }
 
 pub fn Chains.size(self, chain: Size) -> Size {
@@ -177,6 +186,8 @@ pub fn Chains.move_to(edit self, chain: Size, member: Size) {
     other == member or @chain_of(other) == (old self).chain_of(other)
   }
 
+  claim @moves(old self, chain, member)
+
   if @chain_of(member) == chain { return }
   @remove(member)
   @push(chain, member)
@@ -190,8 +201,18 @@ pub fn Chains.move_all(edit self, from: Size, to: Size) {
       == if (old self).chain_of(member) == from { some(to) } else { (old self).chain_of(member) }
   }
 
+  claim @members(to) == (old self).members(to) + (old self).members(from)
+  claim every other: Size {
+    other == from or other == to or @members(other) == (old self).members(other)
+  }
+
   for moved in 0..@size(from) {
-    invariant @size(from) == (old self).size(from) - moved
+    invariant @members(from) == (old self).members(from)[moved..]
+    invariant @members(to) == (old self).members(to) + (old self).members(from)[..moved]
+    invariant every other: Size {
+      other == from or other == to or @members(other) == (old self).members(other)
+    }
+
     invariant every other: Size {
       @chain_of(other) == (old self).chain_of(other)
         or ((old self).chain_of(other) == from and @chain_of(other) == to)
