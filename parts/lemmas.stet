@@ -21,10 +21,15 @@ proof fn edges_in_filtered<E: Owned>(
   claim edges_in(after, slots.filter(keeps_slot)) == edges_in(before, slots).filter(keeps_edge)
 }
 
-// A filter makes no difference if a stricter one follows it.
-proof fn filtered_twice<T: Exact>(items: [T], loose: fn(T) -> Bool, strict: fn(T) -> Bool) {
-  require every item in items { loose(item) or not strict(item) }
-  claim identical(items.filter(loose).filter(strict), items.filter(strict))
+// Two filters in a row are the same as one that makes both tests.
+proof fn filtered_twice<T: Exact>(
+  items: [T],
+  first: fn(T) -> Bool,
+  second: fn(T) -> Bool,
+  both: fn(T) -> Bool,
+) {
+  require every item in items { both(item) == (first(item) and second(item)) }
+  claim identical(items.filter(first).filter(second), items.filter(both))
 }
 
 // Taking an edge's slot out of the chains and the arena keeps the other edges in order.
@@ -82,6 +87,7 @@ proof fn order_is_kept_twice<N: Owned, E: Owned>(
       first.edges_from(node),
       edge => second.has_edge(edge),
       edge => third.has_edge(edge),
+      edge => third.has_edge(edge),
     )
   }
 
@@ -91,6 +97,7 @@ proof fn order_is_kept_twice<N: Owned, E: Owned>(
     filtered_twice(
       first.edges_to(node),
       edge => second.has_edge(edge),
+      edge => third.has_edge(edge),
       edge => third.has_edge(edge),
     )
   }
@@ -119,5 +126,62 @@ proof fn move_keeps_order<E: Owned>(
     cases other == chain
     prove edges_in(edges, before.members(other)).has(moved)
       == (before.chain_of(moved.id.slot) == other)
+  }
+}
+
+// One step of a split.
+proof fn hands_over_another(
+  first: Chains,
+  second: Chains,
+  third: Chains,
+  done: [Edge],
+  next: Edge,
+  chain: Size,
+) {
+  require hands_over(first, second, done, chain), third.moves(second, chain, next.id.slot)
+  require has_slot(done, next.id.slot) == done.has(next)
+  claim hands_over(first, third, done + [next], chain)
+
+  prove second.members(chain).has(next.id.slot) == done.has(next)
+  prove (second.chain_of(next.id.slot) == chain) == done.has(next)
+  prove without_repeats(done + [next])
+    == without_repeats(done) + (if done.has(next) { [] } else { [next] })
+  prove every other: Size {
+    first.members(other)
+        .filter(slot => not has_slot(done, slot))
+        .filter(slot => slot != next.id.slot)
+      == first.members(other).filter(slot => not has_slot(done + [next], slot))
+  } by {
+    filtered_twice(
+      first.members(other),
+      slot => not has_slot(done, slot),
+      slot => slot != next.id.slot,
+      slot => not has_slot(done + [next], slot),
+    )
+  }
+}
+
+// Handing some edges' slots to a chain does the same to the lists of edges.
+proof fn split_keeps_order<E: Owned>(
+  edges: Arena<E>,
+  before: Chains,
+  after: Chains,
+  moved: [Edge],
+  chain: Size,
+) {
+  require hands_over(before, after, moved, chain), every edge in moved { edges.has(edge.id) }
+  claim edges_in(edges, after.members(chain)) == without_repeats(moved)
+  claim every other: Size {
+    other == chain
+      or edges_in(edges, after.members(other))
+        == edges_in(edges, before.members(other)).filter(edge => not moved.has(edge))
+  } by {
+    edges_in_filtered(
+      edges,
+      edges,
+      before.members(other),
+      slot => not has_slot(moved, slot),
+      edge => not moved.has(edge),
+    )
   }
 }

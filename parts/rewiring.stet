@@ -124,6 +124,21 @@ pub fn Graph.split_node(
 
   claim @keeps_edge_values(old self)
 
+  // The edges that move come in the order given, and the rest keep theirs.
+  claim if succeeds {
+    @edges_from(result) == without_repeats(outgoing)
+      and @edges_to(result) == without_repeats(incoming)
+  }
+
+  claim if succeeds {
+    every other: Node {
+      other == result
+        or (@edges_from(other)
+            == (old self).edges_from(other).filter(edge => not outgoing.has(edge))
+          and @edges_to(other) == (old self).edges_to(other).filter(edge => not incoming.has(edge)))
+    }
+  }
+
   @check_node(node)
   for edge in outgoing {
     if @source(edge) != node { fail :not_outgoing(edge, node) }
@@ -136,6 +151,8 @@ pub fn Graph.split_node(
   added = @add_node(value)
   move_ends(edit @by_source, outgoing, added)
   move_ends(edit @by_target, incoming, added)
+  proof split_keeps_order(@edge_arena, old @by_source, @by_source, outgoing, added.id.slot)
+  proof split_keeps_order(@edge_arena, old @by_target, @by_target, incoming, added.id.slot)
   added
 }
 
@@ -150,8 +167,38 @@ fn move_ends(edit ends: Chains, edges: [Edge], node: Node) {
       }
   }
 
-  for edge in edges { ends.move_to(node.id.slot, edge.id.slot) }
+  // In a split the node is new, and no handle is stale, so no two have the same slot.
+  spec is_split = (old ends).size(node.id.slot) == 0 and every a in edges {
+    every b in edges { a == b or a.id.slot != b.id.slot }
+  }
+
+  claim if is_split { hands_over(old ends, ends, edges, node.id.slot) }
+
+  for done, edge in edges {
+    invariant if is_split { hands_over(old ends, ends, edges[..done], node.id.slot) }
+
+    spec between = ends
+    ends.move_to(node.id.slot, edge.id.slot)
+    prove if is_split {
+      hands_over(old ends, ends, edges[..done] + [edge], node.id.slot)
+    } by {
+      hands_over_another(old ends, between, ends, edges[..done], edge, node.id.slot)
+    }
+
+    prove edges[..done + 1] == edges[..done] + [edge]
+  }
 }
+
+// Whether a chain now has just these edges in this order, and the other chains have lost just
+// those.
+spec fn hands_over(before: Chains, after: Chains, edges: [Edge], chain: Size) -> Bool {
+  after.members(chain) == without_repeats(edges).map(edge => edge.id.slot) and every other: Size {
+    other == chain
+      or after.members(other) == before.members(other).filter(slot => not has_slot(edges, slot))
+  }
+}
+
+spec fn has_slot(edges: [Edge], slot: Size) -> Bool { edges.any(edge => edge.id.slot == slot) }
 
 // What `subdivide_edge` added.
 pub data Subdivision { middle: Node, second_half: Edge }

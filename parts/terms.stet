@@ -109,6 +109,15 @@ pub spec fn list_after_move(edges: [Edge], moved: Edge, is_set_here: Bool) -> Li
   }
 }
 
+// A list with each edge only where it first comes.
+pub spec fn without_repeats(edges: [Edge]) -> List<Edge> {
+  claim every edge: Edge { result.has(edge) == edges.has(edge) }
+
+  last = edges.last() else return []
+  earlier = edges[..edges.size - 1]
+  without_repeats(earlier) + (if earlier.has(last) { [] } else { [last] })
+}
+
 // Whether every edge is in the chain of a node that exists, and the chains hold nothing else.
 spec fn chains_every_edge<N: Owned, E: Owned>(
   ends: Chains,
