@@ -11,6 +11,11 @@ pub fn Compaction.node(self, node: Node) -> Node? { Node { id: try @nodes.new_id
 // Returns an edge's new handle, or none if the old one didn't work just before the compaction.
 pub fn Compaction.edge(self, edge: Edge) -> Edge? { Edge { id: try @edges.new_id(edge.id) } }
 
+// Whether the table turns one list of edges into the other, item by item.
+pub spec fn Compaction.translates(self, before: [Edge], after: [Edge]) -> Bool {
+  before.size == after.size and every i in 0..before.size { @edge(before[i]) == after[i] }
+}
+
 // Packs the nodes and edges together, in the same order, and frees the slots of those that were
 // removed. Every handle is replaced, so translate the ones that you keep through the result.
 pub fn Graph.compact(edit self) -> Compaction {
@@ -33,6 +38,27 @@ pub fn Graph.compact(edit self) -> Compaction {
         and @runs(moved, new_source, new_target)
     } else {
       not (old self).has_edge(edge)
+    }
+  }
+
+  // Each node's edges keep their order.
+  claim every node: Node {
+    if result.node(node) is some(moved) {
+      result.translates((old self).edges_from(node), @edges_from(moved))
+        and result.translates((old self).edges_to(node), @edges_to(moved))
+    }
+  }
+
+  // The handles sort as they did, so `nodes` and `edges` keep their order too.
+  claim every a: Node {
+    every b: Node {
+      if a < b and result.node(a) is some(new_a) and result.node(b) is some(new_b) { new_a < new_b }
+    }
+  }
+
+  claim every a: Edge {
+    every b: Edge {
+      if a < b and result.edge(a) is some(new_a) and result.edge(b) is some(new_b) { new_a < new_b }
     }
   }
 

@@ -168,6 +168,10 @@ pub fn Arena.compact(edit self) -> Moves {
     @id_at(slot) is some(moved) and moved == result.new_id(id) and moved.stamp >= old @next_stamp
   }
 
+  claim every j in 0..result.old_ids.size {
+    every i in 0..j { result.old_ids[i].slot < result.old_ids[j].slot }
+  }
+
   size = @size()
   first_stamp = @next_stamp
   @next_stamp = stamp_after(first_stamp, size)
@@ -189,6 +193,10 @@ pub fn Arena.compact(edit self) -> Moves {
         and slots[slot] is some(after)
         and after.stamp == first_stamp + slot
         and identical(after.value, before.value)
+    }
+
+    invariant every j in 0..old_ids.size {
+      every i in 0..j { old_ids[i].slot < old_ids[j].slot }
     }
 
     invariant every from, moved in new_slots {

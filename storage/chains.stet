@@ -231,6 +231,16 @@ pub fn Chains.renumbered(self, chain_moves: Moves, member_moves: Moves) -> Chain
     result.chain_of(member) == @moved_chain_of(member, chain_moves, member_moves)
   }
 
+  spec moves_all = every member: Size {
+    @chain_of(member) is none or member_moves.new_slot(member) is not none
+  }
+
+  claim if moves_all {
+    every chain, id in chain_moves.old_ids {
+      result.members(chain) == new_numbers(@members(id.slot), member_moves)
+    }
+  }
+
   var moved = Chains.new()
   moved.chains.reserve(chain_moves.old_ids.size)
   moved.links.reserve(member_moves.old_ids.size)
@@ -240,6 +250,12 @@ pub fn Chains.renumbered(self, chain_moves: Moves, member_moves: Moves) -> Chain
       moved.chain_of(member)
         == if wanted is some(number) and number < chain { wanted } else { none }
     }
+
+    invariant if moves_all {
+      @is_renumbered_up_to(chain, moved, chain_moves, member_moves)
+    }
+
+    invariant every later: Size { later < chain or moved.members(later) == [] }
 
     var walk = @walk(id.slot)
     for done in 0..@size(id.slot) {
@@ -260,12 +276,37 @@ pub fn Chains.renumbered(self, chain_moves: Moves, member_moves: Moves) -> Chain
               }
       }
 
+      invariant if moves_all {
+        @is_renumbered_up_to(chain, moved, chain_moves, member_moves)
+          and moved.members(chain) == new_numbers(@members(id.slot)[..done], member_moves)
+      }
+
+      invariant every later: Size { later <= chain or moved.members(later) == [] }
+
       old_member = walk.next() else never
       if member_moves.new_slot(old_member) is some(member) { moved.push(chain, member) }
     }
   }
 
   moved
+}
+
+// Whether `moved` has the right members in each chain before this one.
+spec fn Chains.is_renumbered_up_to(
+  self,
+  end: Int,
+  moved: Chains,
+  chain_moves: Moves,
+  member_moves: Moves,
+) -> Bool {
+  every chain, id in chain_moves.old_ids {
+    chain >= end or moved.members(chain) == new_numbers(@members(id.slot), member_moves)
+  }
+}
+
+// The new numbers of some members, which mean nothing unless each was given one.
+pub spec fn new_numbers(members: [Size], moves: Moves) -> List<Size> {
+  members.map(member => moves.new_slot(member) else 0)
 }
 
 // The new number of the chain that has the member with this new number.
