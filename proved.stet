@@ -144,11 +144,13 @@ fn times_in(arrows: Arrows<Text, Text>, wanted: Arrow) -> Int {
   times
 }
 
-// A graph's counts are the lengths of its lists.
-pub fn list_graph(graph: Sample) -> (List<Node>, List<Arrow>) {
+// A graph's counts are the lengths of its lists, which go in the order that their handles sort.
+pub fn list_graph(graph: Sample) -> (List<Node>, List<Edge>) {
   claim result.0.size == graph.node_count() and result.1.size == graph.edge_count()
+  claim every i in 1..result.0.size { result.0[i - 1] < result.0[i] }
+  claim every i in 1..result.1.size { result.1[i - 1] < result.1[i] }
 
-  (graph.nodes().list(), graph.edges().list())
+  (graph.nodes().list(), list_edges(graph.edges()))
 }
 
 // A node's lists are as long as its degrees, and are the ones that the edits' claims speak of.
@@ -162,24 +164,44 @@ pub fn list_at_node(graph: Sample, node: Node) -> (List<Edge>, List<Edge>) {
     result.0.size == graph.out_degree(node) and result.1.size == graph.in_degree(node)
   }
 
-  (graph.outgoing(node).map(arrow => arrow.edge), graph.incoming(node).map(arrow => arrow.edge))
+  (list_edges(graph.outgoing(node)), list_edges(graph.incoming(node)))
 }
 
-// A view's counts are the lengths of its lists.
-pub fn list_view(view: View<Text, Text>) -> (List<Node>, List<Arrow>) {
+fn list_edges(arrows: Arrows<Text, Text>) -> List<Edge> {
+  claim result == arrows.remaining_edges()
+
+  arrows.list().map(arrow => arrow.edge)
+}
+
+// A view's counts are the lengths of its lists, which are the graph's without what it hides.
+pub fn list_view(view: View<Text, Text>) -> (List<Node>, List<Edge>) {
   claim result.0.size == view.node_count() and result.1.size == view.edge_count()
+  claim result.0 == view.graph.nodes().remaining().filter(node => view.has_node(node))
+  claim result.1 == view.shown_edges(view.graph.edges().remaining_edges())
 
-  (view.nodes().list(), view.edges().list())
+  (view.nodes().list(), list_shown_edges(view.edges()))
 }
 
-// So are its degrees.
-pub fn list_view_at_node(view: View<Text, Text>, node: Node) -> (List<Arrow>, List<Arrow>) {
+// The same goes for its degrees and a node's lists, which change places if it's reversed.
+pub fn list_view_at_node(view: View<Text, Text>, node: Node) -> (List<Edge>, List<Edge>) {
+  spec leaving = view.shown_edges(view.graph.edges_from(node))
+  spec arriving = view.shown_edges(view.graph.edges_to(node))
+
   claim succeeds == view.has_node(node)
   claim if succeeds {
     result.0.size == view.out_degree(node) and result.1.size == view.in_degree(node)
   }
 
-  (view.outgoing(node).list(), view.incoming(node).list())
+  claim if succeeds and view.is_reversed { result.0 == arriving and result.1 == leaving }
+  claim if succeeds and not view.is_reversed { result.0 == leaving and result.1 == arriving }
+
+  (list_shown_edges(view.outgoing(node)), list_shown_edges(view.incoming(node)))
+}
+
+fn list_shown_edges(arrows: ViewArrows<Text, Text>) -> List<Edge> {
+  claim result == arrows.remaining_edges()
+
+  arrows.list().map(arrow => arrow.edge)
 }
 
 // However a view was made, none of its lists has an edge of a node that it hides.

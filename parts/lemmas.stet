@@ -185,3 +185,17 @@ proof fn split_keeps_order<E: Owned>(
     )
   }
 }
+
+// Stepping over hidden arrows, and turning the rest, leaves the edges that are shown in order.
+proof fn view_keeps_order<N: Owned, E: Owned>(view: View<N, E>, edges: [Edge]) {
+  require every edge in edges { view.graph.has_edge(edge) }
+  claim view.shown_arrows(edges.map(edge => view.graph.with_ends(edge))).map(arrow => arrow.edge)
+    == view.shown_edges(edges)
+
+  if edges.last() is some(last) {
+    earlier = edges[..edges.size - 1]
+    view_keeps_order(view, earlier)
+    prove edges == earlier + [last]
+    prove view.has_edge(last) == not view.hides(view.graph.with_ends(last))
+  }
+}

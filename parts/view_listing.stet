@@ -4,7 +4,7 @@ part of stablegraph
 
 pub fn View.nodes(self) -> ViewNodes<N, E> {
   claim every node: Node { result.will_give(node) == @has_node(node) }
-  claim result.remaining() == @shown_nodes(@graph.nodes().remaining())
+  claim result.remaining() == @graph.nodes().remaining().filter(node => @has_node(node))
 
   ViewNodes { view: self, left: @graph.nodes() }
 }
@@ -12,6 +12,9 @@ pub fn View.nodes(self) -> ViewNodes<N, E> {
 pub fn View.edges(self) -> ViewArrows<N, E> {
   claim every arrow: Arrow { result.will_give(arrow) == @has_arrow(arrow) }
   claim result.remaining() == @shown_arrows(@graph.edges().remaining())
+  claim result.remaining_edges() == @shown_edges(@graph.edges().remaining_edges()) by {
+    view_keeps_order(self, result.left.remaining_edges())
+  }
 
   ViewArrows { view: self, left: @graph.edges() }
 }
@@ -22,6 +25,13 @@ pub fn View.outgoing(self, node: Node) -> ViewArrows<N, E> fails Refused {
     every arrow: Arrow {
       result.will_give(arrow) == (@has_arrow(arrow) and arrow.source == node)
     }
+  }
+
+  claim if succeeds {
+    result.remaining_edges()
+      == @shown_edges(if @is_reversed { @graph.edges_to(node) } else { @graph.edges_from(node) })
+  } by {
+    view_keeps_order(self, result.left.remaining_edges())
   }
 
   @check_node(node)
@@ -35,6 +45,13 @@ pub fn View.incoming(self, node: Node) -> ViewArrows<N, E> fails Refused {
     every arrow: Arrow {
       result.will_give(arrow) == (@has_arrow(arrow) and arrow.target == node)
     }
+  }
+
+  claim if succeeds {
+    result.remaining_edges()
+      == @shown_edges(if @is_reversed { @graph.edges_from(node) } else { @graph.edges_to(node) })
+  } by {
+    view_keeps_order(self, result.left.remaining_edges())
   }
 
   @check_node(node)
@@ -112,6 +129,8 @@ pub spec fn ViewArrows.will_give(self, arrow: Arrow) -> Bool {
 
 pub spec fn ViewArrows.remaining(self) -> List<Arrow> { @view.shown_arrows(@left.remaining()) }
 
+pub spec fn ViewArrows.remaining_edges(self) -> List<Edge> { @remaining().map(arrow => arrow.edge) }
+
 pub ViewArrows<N, E> is Iterator {
   fn next(edit self) -> Arrow? {
     claim every arrow: Arrow {
@@ -151,6 +170,10 @@ fn View.orient(self, arrow: Arrow) -> Arrow {
 
 spec fn View.shown_nodes(self, nodes: [Node]) -> List<Node> {
   nodes.filter(node => not @hidden_nodes.has(node.id.slot))
+}
+
+pub spec fn View.shown_edges(self, edges: [Edge]) -> List<Edge> {
+  edges.filter(edge => @has_edge(edge))
 }
 
 spec fn View.shown_arrows(self, arrows: [Arrow]) -> List<Arrow> {

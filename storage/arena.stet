@@ -48,6 +48,8 @@ pub spec fn Arena.ids_from(self, start: Size) -> List<Id> {
   }
 
   claim result.size <= max(@slots.size - start, 0)
+  claim every id in result { id.slot >= start and @has(id) }
+  claim every i in 1..result.size { result[i - 1].slot < result[i].slot }
 
   if start >= @slots.size { return [] }
   if @id_at(start) is some(id) { [id] + @ids_from(start + 1) } else { @ids_from(start + 1) }

@@ -95,6 +95,8 @@ fn expect_nodes(view: View<Int, Int>, picture: Picture, trial: Trial) {
       expect view.node(node) fails refusal
       expect view.outgoing(node) fails refusal
       expect view.incoming(node) fails refusal
+      expect view.out_degree(node) fails refusal
+      expect view.in_degree(node) fails refusal
     }
   }
 }
