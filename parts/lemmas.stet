@@ -143,9 +143,6 @@ proof fn hands_over_another(
   claim hands_over(first, third, done + [next], chain)
 
   prove second.members(chain).has(next.id.slot) == done.has(next)
-  prove (second.chain_of(next.id.slot) == chain) == done.has(next)
-  prove without_repeats(done + [next])
-    == without_repeats(done) + (if done.has(next) { [] } else { [next] })
   prove every other: Size {
     first.members(other)
         .filter(slot => not has_slot(done, slot))

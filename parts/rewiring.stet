@@ -184,8 +184,6 @@ fn move_ends(edit ends: Chains, edges: [Edge], node: Node) {
     } by {
       hands_over_another(old ends, between, ends, edges[..done], edge, node.id.slot)
     }
-
-    prove edges[..done + 1] == edges[..done] + [edge]
   }
 }
 

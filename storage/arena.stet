@@ -72,8 +72,6 @@ pub fn Arena.first_from(self, start: Size) -> Id? {
   }
 
   for slot in start..@slots.size {
-    invariant @ids_from(start) == @ids_from(slot)
-
     if @id_at(slot) is some(id) { return id }
   }
 

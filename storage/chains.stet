@@ -162,9 +162,6 @@ pub fn Chains.remove(edit self, member: Size) {
 
   ends.size -= 1
   ends.members = proof_only(was.without(at))
-  prove every i in 0..ends.members.size {
-    ends.members[i] == was[if i < at { i } else { i + 1 }]
-  }
 
   prove every i, other in ends.members {
     @links[other] is some(link) and link.next == ends.members.get(i + 1)
@@ -207,11 +204,9 @@ pub fn Chains.move_all(edit self, from: Size, to: Size) {
   }
 
   for moved in 0..@size(from) {
-    invariant @members(from) == (old self).members(from)[moved..]
+    // What has left the front of one chain is at the back of the other.
     invariant @members(to) == (old self).members(to) + (old self).members(from)[..moved]
-    invariant every other: Size {
-      other == from or other == to or @members(other) == (old self).members(other)
-    }
+    invariant @members(from) == (old self).members(from)[moved..]
 
     invariant every other: Size {
       @chain_of(other) == (old self).chain_of(other)
@@ -362,12 +357,4 @@ proof fn filtered_out(members: [Size], member: Size) {
   require members.all_distinct(other => other)
   claim members.filter(other => other != member)
     == if members.find(member) is some(at) { members.without(at) } else { members }
-
-  if members.find(member) is some(at) {
-    prove members == members[..at] + [member] + members[at + 1..]
-    filter_all(members[..at], other => other != member)
-    filter_all(members[at + 1..], other => other != member)
-  } else {
-    filter_all(members, other => other != member)
-  }
 }
