@@ -112,9 +112,12 @@ proof fn move_keeps_order<E: Owned>(
   chain: Size,
 ) {
   require edges.has(moved.id), after.moves(before, chain, moved.id.slot)
+  claim edges_in(edges, after.members(chain))
+    == list_after_move(edges_in(edges, before.members(chain)), moved, true)
   claim every other: Size {
-    edges_in(edges, after.members(other))
-      == list_after_move(edges_in(edges, before.members(other)), moved, other == chain)
+    other == chain
+      or edges_in(edges, after.members(other))
+        == edges_in(edges, before.members(other)).filter(edge => edge != moved)
   } by {
     edges_in_filtered(
       edges,
@@ -123,10 +126,15 @@ proof fn move_keeps_order<E: Owned>(
       slot => slot != moved.id.slot,
       edge => edge != moved,
     )
-    cases other == chain
-    prove edges_in(edges, before.members(other)).has(moved)
-      == (before.chain_of(moved.id.slot) == other)
   }
+
+  edges_in_has(edges, before.members(chain), moved)
+}
+
+// A list has an edge just when its chain has the edge's slot.
+proof fn edges_in_has<E: Owned>(edges: Arena<E>, slots: [Size], edge: Edge) {
+  require edges.has(edge.id)
+  claim edges_in(edges, slots).has(edge) == slots.has(edge.id.slot)
 }
 
 // One step of a split.
