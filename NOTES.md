@@ -13,6 +13,8 @@
 5. A view that hides a node also hides its edges, and it shows everything else.
 6. Compacting loses nothing: its table leads from each handle that worked to the same thing, and from no other handle.
 7. A call that's refused changes nothing.
+8. A count or a degree is the length of the matching list, in a graph or a view.
+9. No call panics or hangs, whatever handles I give it.
 
 ## Other rules
 - `nodes()` and `edges()` go in the order that their handles sort. That's the order of adding until a removal frees a slot, which the next addition reuses. Compacting keeps the order, and that of each node's edges.

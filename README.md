@@ -59,6 +59,8 @@ A call that's given a stale handle fails with a `Refused`, and changes nothing. 
 | `view.without_nodes(nodes)`, `view.without_edges(edges)` | All but those. Hiding a node hides its edges. |
 | `view.filter_nodes((node, value) => …)`, `view.filter_edges((arrow, value) => …)` | Those that pass the test. |
 
+A view's `is_reversed` says whether it has been reversed an odd number of times.
+
 Views and iterators borrow the graph, so the compiler won't let you edit it while one is in use. To edit as you loop, write `for arrow in graph.outgoing(node).list()`.
 
 **Use a handle only with the graph that issued it.** Nothing ties it to one graph, so in another it may name something else. A copy of a graph, such as a snapshot for undo, takes the handles that were issued before it was made, and from then on is another graph.
@@ -66,15 +68,22 @@ Views and iterators borrow the graph, so the compiler won't let you edit it whil
 ## Costs
 A lookup, a graph's counts, and adding, moving, subdividing or removing an edge take constant time (amortized where something is added), however many edges a node has. Removing, merging or splitting a node takes time for each edge that it removes or moves. `nodes`, `edges`, `compact` and the filters visit every slot. A view copies nothing of the graph, and keeps at most a bit for each slot. Its counts are counted on each call.
 
-A random graph of a million edges takes about half a second to build, and about 200 MB at the peak of test/scale.stet.
+A random graph of a million edges takes about half a second to build, and about 200 MB at the peak of test/scale.stet. The first `stet add` on a machine takes about 40 seconds, since it runs the package's proofs.
 
 ## What's proved
 - Once a handle has stopped working, no series of edits makes it work again, including those that reuse its slot or compact the graph.
 - Every edge has both of its ends in the graph. It comes exactly once among its source's outgoing edges and once among its target's incoming ones, and those lists have nothing else.
 - Each edit adds, removes and moves just what the table above says, and every other handle keeps its value and its ends. An edit is refused exactly when its arguments are wrong, and then changes nothing.
-- A view that hides a node also hides its edges. It shows everything that it wasn't told to hide, and its lists give each thing that it shows once, pointing the way that it should.
+- A view that hides a node also hides its edges. It shows everything that it wasn't told to hide, and its lists give each thing that it shows once, pointing the way that it should. `reversed()` flips its `is_reversed`, and hiding or filtering leaves that alone.
 - The table from `compact` has just the handles that worked, and each leads to the same value and the same ends. No old handle works afterward.
+- Every count and degree, of a graph or a view, is the length of the matching list.
+- A node's edges stay in the order that they were attached. A new or moved end goes last: in its old order for a merge, and in the order given for a split. No edit reorders the others.
+- `nodes()` and `edges()` go in the order that their handles sort. Compacting keeps the order of every list, and a view's lists are the graph's without what it hides.
+- No call panics or runs forever, and every list comes to an end. So a program that says `must not panic` and `must terminate` can use the package.
 
-The proofs are about calls that return, and are checked for the value types that this folder uses, such as Text and Int. proved.stet has those that take several calls to state.
+**Where the proofs stop:**
+- A call stops the program if memory runs out, or if a graph has issued 2^63 handles of one kind, which takes centuries. For that second case, `stet needs` lists the opt-out `out_of_memory` in your program.
+- Your own code can still panic or hang inside a call, in a filter's test or a value's cleanup.
+- They're checked for the value types that this folder uses, such as Text and Int, and for filters whose answer depends only on what they're given. proved.stet has those that take several calls to state.
 
-**Only tested,** against a plain model: the order of the lists, the degrees, a view's counts, and which reason a `Refused` gives. The costs are only measured. **Checked at run time:** that the counters don't overflow, and a few internal lookups that only a bug in the package could make fail.
+**Only tested:** which reason a `Refused` gives, that a filter's test runs just once for each thing that's shown, copies of a graph, and values of other types, including ones that can't be copied or have a cleanup. The costs are only measured. No rule rests on a check at run time, apart from that limit on handles.
