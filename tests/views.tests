@@ -65,6 +65,25 @@ test "hiding an edge leaves its ends, and the view that it started from" {
   expect whole.has_edge(bypass)
 }
 
+fn count_by(count: fn() -> Int fails Refused) -> Int { count() }
+
+test "a closure can hide nodes or edges one at a time" {
+  graph = plant().graph
+  nodes_left = count_by(() => {
+    var view = graph.view()
+    for node in graph.nodes() { view = view.without_nodes([node]) }
+    view.node_count()
+  })
+
+  edges_left = count_by(() => {
+    var view = graph.view()
+    for arrow in graph.edges() { view = view.without_edges([arrow.edge]) }
+    view.edge_count()
+  })
+
+  expect nodes_left == 0 and edges_left == 0
+}
+
 test "a stale handle can't hide what took its slot" {
   var site = plant()
   _ = site.graph.remove_node(site.pump)
