@@ -1,0 +1,9 @@
+#!/bin/sh
+# Runs the tests as JavaScript, which a diagram editor in a browser may be built as. That build
+# checks borrows in code where a native one doesn't, so it can refuse a caller that works natively.
+set -eu
+
+# The long runs in edits.tests and copies.tests are too slow here. stacked_views.tests makes the
+# same random edits.
+stet test --js stablegraph.tests tests/compacting.tests tests/rewiring.tests \
+  tests/stacked_views.tests tests/values.tests tests/views.tests
