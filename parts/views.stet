@@ -37,6 +37,7 @@ pub fn View.reversed(take self) -> View<N, E> {
 
 // The same view without these nodes or their edges. It's fine if some are hidden already.
 pub fn View.without_nodes(take self, nodes: [Node]) -> View<N, E> fails Refused {
+  from self  // The view can outlive the list.
   claim succeeds == nodes.all(node => @graph.has_node(node))
   claim if succeeds {
     result.hides_only_nodes_of(self) and every node: Node {
@@ -55,6 +56,7 @@ pub fn View.without_nodes(take self, nodes: [Node]) -> View<N, E> fails Refused 
 
 // The same view without these edges. It's fine if some are hidden already.
 pub fn View.without_edges(take self, edges: [Edge]) -> View<N, E> fails Refused {
+  from self  // The view can outlive the list.
   claim succeeds == edges.all(edge => @graph.has_edge(edge))
   claim if succeeds {
     result.hides_only_edges_of(self) and every edge: Edge {

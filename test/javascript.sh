@@ -1,6 +1,6 @@
 #!/bin/sh
-# Runs the tests as JavaScript, which a diagram editor in a browser may be built as. That build
-# checks borrows in code where a native one doesn't, so it can refuse a caller that works natively.
+# Runs the tests as JavaScript, which a diagram editor in a browser may be built as. That build can
+# refuse a caller's borrows where a native one accepts them.
 set -eu
 
 # The long runs in edits.tests and copies.tests are too slow here. stacked_views.tests makes the
