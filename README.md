@@ -74,6 +74,7 @@ A random graph of a million edges takes about half a second to build, and about 
 - Once a handle has stopped working, no series of edits makes it work again, including those that reuse its slot or compact the graph.
 - Every edge has both of its ends in the graph. It comes exactly once among its source's outgoing edges and once among its target's incoming ones, and those lists have nothing else.
 - Each edit adds, removes and moves just what the table above says, and every other handle keeps its value and its ends. An edit is refused exactly when its arguments are wrong, and then changes nothing.
+- A refusal names a handle that the call was given, and what it says of that handle is true. A view calls a stale handle unknown, and never hidden.
 - A view that hides a node also hides its edges. It shows everything that it wasn't told to hide, and its lists give each thing that it shows once, pointing the way that it should. `reversed()` flips its `is_reversed`, and hiding or filtering leaves that alone.
 - The table from `compact` has just the handles that worked, and each leads to the same value and the same ends. No old handle works afterward.
 - Every count and degree, of a graph or a view, is the length of the matching list.
@@ -86,4 +87,4 @@ A random graph of a million edges takes about half a second to build, and about 
 - Your own code can still panic or hang inside a call, in a filter's test or a value's cleanup.
 - They're checked for the value types that this folder uses, such as Text and Int, and for filters whose answer depends only on what they're given. proved.stet has those that take several calls to state.
 
-**Only tested:** which reason a `Refused` gives, that a filter's test runs just once for each thing that's shown, copies of a graph, and values of other types, including ones that can't be copied or have a cleanup. The costs are only measured. No rule rests on a check at run time, apart from that limit on handles.
+**Only tested:** which reason a call gives when it has several, that a filter's test runs just once for each thing that's shown, copies of a graph, and values of other types, including ones that can't be copied or have a cleanup. The costs are only measured. No rule rests on a check at run time, apart from that limit on handles.

@@ -10,6 +10,7 @@ type Sample = Graph<Text, Text>
 
 pub fn read_node(graph: Sample, node: Node) -> Text {
   claim succeeds == graph.has_node(node)
+  claim if fails { fails :unknown_node(node) }
   claim if succeeds { result == graph.node_value(node) }
 
   graph.node(node)
@@ -17,6 +18,7 @@ pub fn read_node(graph: Sample, node: Node) -> Text {
 
 pub fn read_edge(graph: Sample, edge: Edge) -> Text {
   claim succeeds == graph.has_edge(edge)
+  claim if fails { fails :unknown_edge(edge) }
   claim if succeeds { result == graph.edge_value(edge) }
 
   graph.edge(edge)

@@ -64,6 +64,7 @@ pub fn Graph.edge(self, edge: Edge) -> edit E fails Refused {
 
 pub fn Graph.source(self, edge: Edge) -> Node fails Refused {
   claim fails == not @has_edge(edge)
+  claim if fails { fails :unknown_edge(edge) }
   claim if succeeds { result == @source_of(edge) and @has_node(result) }
 
   @check_edge(edge)
@@ -72,6 +73,7 @@ pub fn Graph.source(self, edge: Edge) -> Node fails Refused {
 
 pub fn Graph.target(self, edge: Edge) -> Node fails Refused {
   claim fails == not @has_edge(edge)
+  claim if fails { fails :unknown_edge(edge) }
   claim if succeeds { result == @target_of(edge) and @has_node(result) }
 
   @check_edge(edge)
@@ -81,6 +83,7 @@ pub fn Graph.target(self, edge: Edge) -> Node fails Refused {
 // The number of edges that leave a node. A loop counts both here and in `in_degree`.
 pub fn Graph.out_degree(self, node: Node) -> Size fails Refused {
   claim fails == not @has_node(node)
+  claim if fails { fails :unknown_node(node) }
   claim if succeeds { result == @edges_from(node).size }
 
   @check_node(node)
@@ -90,6 +93,7 @@ pub fn Graph.out_degree(self, node: Node) -> Size fails Refused {
 // The number of edges that arrive at a node.
 pub fn Graph.in_degree(self, node: Node) -> Size fails Refused {
   claim fails == not @has_node(node)
+  claim if fails { fails :unknown_node(node) }
   claim if succeeds { result == @edges_to(node).size }
 
   @check_node(node)
@@ -106,6 +110,7 @@ pub fn Graph.add_node(edit self, take value: N) -> Node {
 // Adds an edge, even if it's a loop or the nodes have an edge between them already.
 pub fn Graph.add_edge(edit self, source: Node, target: Node, take value: E) -> Edge fails Refused {
   claim succeeds == ((old self).has_node(source) and (old self).has_node(target))
+  claim if fails reason { @blames_stale_node(reason, [source, target]) }
   claim if fails { identical(self, old self) }
   claim if succeeds {
     not (old self).has_edge(result)
@@ -138,6 +143,7 @@ pub fn Graph.add_edge(edit self, source: Node, target: Node, take value: E) -> E
 // Removes an edge, and returns its value.
 pub fn Graph.remove_edge(edit self, edge: Edge) -> E fails Refused {
   claim fails == not (old self).has_edge(edge)
+  claim if fails { fails :unknown_edge(edge) }
   claim if fails { identical(self, old self) }
   claim if succeeds {
     identical(some(result), (old self).edge_value(edge))
@@ -160,6 +166,7 @@ pub fn Graph.remove_edge(edit self, edge: Edge) -> E fails Refused {
 // Removes a node along with its edges, and returns the node's value.
 pub fn Graph.remove_node(edit self, node: Node) -> N fails Refused {
   claim fails == not (old self).has_node(node)
+  claim if fails { fails :unknown_node(node) }
   claim if fails { identical(self, old self) }
   claim if succeeds {
     identical(some(result), (old self).node_value(node))

@@ -28,6 +28,7 @@ pub fn Graph.edges(self) -> Arrows<N, E> {
 // The edges that leave a node, in the order that they were attached to it.
 pub fn Graph.outgoing(self, node: Node) -> Arrows<N, E> fails Refused {
   claim fails == not @has_node(node)
+  claim if fails { fails :unknown_node(node) }
   claim if succeeds {
     every arrow: Arrow {
       result.will_give(arrow) == (@has_arrow(arrow) and arrow.source == node)
@@ -43,6 +44,7 @@ pub fn Graph.outgoing(self, node: Node) -> Arrows<N, E> fails Refused {
 // The edges that arrive at a node, in the order that they were attached to it.
 pub fn Graph.incoming(self, node: Node) -> Arrows<N, E> fails Refused {
   claim fails == not @has_node(node)
+  claim if fails { fails :unknown_node(node) }
   claim if succeeds {
     every arrow: Arrow {
       result.will_give(arrow) == (@has_arrow(arrow) and arrow.target == node)

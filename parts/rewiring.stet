@@ -5,6 +5,10 @@ part of stablegraph
 // Makes an edge leave from another node.
 pub fn Graph.set_source(edit self, edge: Edge, source: Node) fails Refused {
   claim succeeds == ((old self).has_edge(edge) and (old self).has_node(source))
+  claim if fails reason {
+    @blames_stale_edge(reason, [edge]) or @blames_stale_node(reason, [source])
+  }
+
   claim if fails { identical(self, old self) }
   claim if succeeds {
     @source_of(edge) == source and @target_of(edge) == (old self).target_of(edge)
@@ -30,6 +34,10 @@ pub fn Graph.set_source(edit self, edge: Edge, source: Node) fails Refused {
 // Makes an edge arrive at another node.
 pub fn Graph.set_target(edit self, edge: Edge, target: Node) fails Refused {
   claim succeeds == ((old self).has_edge(edge) and (old self).has_node(target))
+  claim if fails reason {
+    @blames_stale_edge(reason, [edge]) or @blames_stale_node(reason, [target])
+  }
+
   claim if fails { identical(self, old self) }
   claim if succeeds {
     @target_of(edge) == target and @source_of(edge) == (old self).source_of(edge)
@@ -57,6 +65,11 @@ pub fn Graph.set_target(edit self, edge: Edge, target: Node) fails Refused {
 pub fn Graph.merge_nodes(edit self, kept: Node, absorbed: Node) -> N fails Refused {
   claim succeeds
     == ((old self).has_node(kept) and (old self).has_node(absorbed) and kept != absorbed)
+  claim if fails reason {
+    @blames_stale_node(reason, [kept, absorbed])
+      or (reason == :merge_with_itself(kept) and kept == absorbed)
+  }
+
   claim if fails { identical(self, old self) }
   claim if succeeds {
     identical(some(result), (old self).node_value(absorbed))
@@ -111,6 +124,19 @@ pub fn Graph.split_node(
     == ((old self).has_node(node)
       and outgoing.all(edge => (old self).source_of(edge) == node)
       and incoming.all(edge => (old self).target_of(edge) == node))
+  claim if fails reason {
+    @blames_stale_node(reason, [node])
+      or @blames_stale_edge(reason, outgoing + incoming)
+      or (reason is :not_outgoing(edge, at)
+        and at == node
+        and outgoing.has(edge)
+        and @source_of(edge) != node)
+      or (reason is :not_incoming(edge, at)
+        and at == node
+        and incoming.has(edge)
+        and @target_of(edge) != node)
+  }
+
   claim if fails { identical(self, old self) }
   claim if succeeds { @adds_node(old self, result, value) }
   claim if succeeds {
@@ -210,6 +236,7 @@ pub fn Graph.subdivide_edge(
   take edge_value: E,
 ) -> Subdivision fails Refused {
   claim succeeds == (old self).has_edge(edge)
+  claim if fails { fails :unknown_edge(edge) }
   claim if fails { identical(self, old self) }
   claim if succeeds {
     @adds_node(old self, result.middle, node_value)

@@ -42,6 +42,16 @@ pub spec fn Graph.edges_to(self, node: Node) -> List<Edge> {
 pub spec fn Graph.has_retired_node(self, node: Node) -> Bool { @node_arena.has_retired(node.id) }
 pub spec fn Graph.has_retired_edge(self, edge: Edge) -> Bool { @edge_arena.has_retired(edge.id) }
 
+// Whether a refusal calls one of the given handles unknown, and is right about that.
+
+pub spec fn Graph.blames_stale_node(self, reason: Refused, given: [Node]) -> Bool {
+  reason is :unknown_node(node) and given.has(node) and not @has_node(node)
+}
+
+pub spec fn Graph.blames_stale_edge(self, reason: Refused, given: [Edge]) -> Bool {
+  reason is :unknown_edge(edge) and given.has(edge) and not @has_edge(edge)
+}
+
 // The rest of the public terms compare a graph with what it was before an edit.
 
 pub spec fn Graph.revives_nothing(self, before: Graph<N, E>) -> Bool {

@@ -21,6 +21,7 @@ pub fn View.edges(self) -> ViewArrows<N, E> {
 
 pub fn View.outgoing(self, node: Node) -> ViewArrows<N, E> fails Refused {
   claim fails == not @has_node(node)
+  claim if fails reason { reason == @node_refusal(node) }
   claim if succeeds {
     every arrow: Arrow {
       result.will_give(arrow) == (@has_arrow(arrow) and arrow.source == node)
@@ -41,6 +42,7 @@ pub fn View.outgoing(self, node: Node) -> ViewArrows<N, E> fails Refused {
 
 pub fn View.incoming(self, node: Node) -> ViewArrows<N, E> fails Refused {
   claim fails == not @has_node(node)
+  claim if fails reason { reason == @node_refusal(node) }
   claim if succeeds {
     every arrow: Arrow {
       result.will_give(arrow) == (@has_arrow(arrow) and arrow.target == node)
@@ -75,6 +77,7 @@ pub fn View.edge_count(self) -> Int {
 
 pub fn View.out_degree(self, node: Node) -> Int fails Refused {
   claim fails == not @has_node(node)
+  claim if fails reason { reason == @node_refusal(node) }
   claim if succeeds { result == @outgoing(node).remaining().size }
 
   @outgoing(node).count()
@@ -82,6 +85,7 @@ pub fn View.out_degree(self, node: Node) -> Int fails Refused {
 
 pub fn View.in_degree(self, node: Node) -> Int fails Refused {
   claim fails == not @has_node(node)
+  claim if fails reason { reason == @node_refusal(node) }
   claim if succeeds { result == @incoming(node).remaining().size }
 
   @incoming(node).count()

@@ -39,6 +39,7 @@ pub fn View.reversed(take self) -> View<N, E> {
 pub fn View.without_nodes(take self, nodes: [Node]) -> View<N, E> fails Refused {
   from self  // The view can outlive the list.
   claim succeeds == nodes.all(node => @graph.has_node(node))
+  claim if fails reason { @graph.blames_stale_node(reason, nodes) }
   claim if succeeds {
     result.hides_only_nodes_of(self) and every node: Node {
       result.has_node(node) == (@has_node(node) and not nodes.has(node))
@@ -58,6 +59,7 @@ pub fn View.without_nodes(take self, nodes: [Node]) -> View<N, E> fails Refused 
 pub fn View.without_edges(take self, edges: [Edge]) -> View<N, E> fails Refused {
   from self  // The view can outlive the list.
   claim succeeds == edges.all(edge => @graph.has_edge(edge))
+  claim if fails reason { @graph.blames_stale_edge(reason, edges) }
   claim if succeeds {
     result.hides_only_edges_of(self) and every edge: Edge {
       result.has_edge(edge) == (@has_edge(edge) and not edges.has(edge))
@@ -161,6 +163,7 @@ pub fn View.has_edge(self, edge: Edge) -> Bool {
 
 pub fn View.node(self, node: Node) -> read N fails Refused {
   claim fails == not @has_node(node)
+  claim if fails reason { reason == @node_refusal(node) }
   claim if succeeds { identical(some(result), @graph.node_value(node)) }
 
   @check_node(node)
@@ -169,6 +172,7 @@ pub fn View.node(self, node: Node) -> read N fails Refused {
 
 pub fn View.edge(self, edge: Edge) -> read E fails Refused {
   claim fails == not @has_edge(edge)
+  claim if fails reason { reason == @edge_refusal(edge) }
   claim if succeeds { identical(some(result), @graph.edge_value(edge)) }
 
   @check_edge(edge)
@@ -178,6 +182,7 @@ pub fn View.edge(self, edge: Edge) -> read E fails Refused {
 // Where an edge starts in this view, which is its target in the graph if the view is reversed.
 pub fn View.source(self, edge: Edge) -> Node fails Refused {
   claim fails == not @has_edge(edge)
+  claim if fails reason { reason == @edge_refusal(edge) }
   claim if succeeds { result == @arrow_of(edge)?.source and @has_node(result) }
 
   @check_edge(edge)
@@ -186,6 +191,7 @@ pub fn View.source(self, edge: Edge) -> Node fails Refused {
 
 pub fn View.target(self, edge: Edge) -> Node fails Refused {
   claim fails == not @has_edge(edge)
+  claim if fails reason { reason == @edge_refusal(edge) }
   claim if succeeds { result == @arrow_of(edge)?.target and @has_node(result) }
 
   @check_edge(edge)
@@ -220,6 +226,16 @@ fn View.check_edge(self, edge: Edge) fails Refused {
 }
 
 // The views' claims are written in these terms.
+
+// Why the view refuses something that it doesn't show.
+
+pub spec fn View.node_refusal(self, node: Node) -> Refused {
+  if @graph.has_node(node) { :hidden_node(node) } else { :unknown_node(node) }
+}
+
+pub spec fn View.edge_refusal(self, edge: Edge) -> Refused {
+  if @graph.has_edge(edge) { :hidden_edge(edge) } else { :unknown_edge(edge) }
+}
 
 // An edge of the graph as it would point in this view, whether or not it's hidden.
 pub spec fn View.arrow_of(self, edge: Edge) -> Arrow? {
