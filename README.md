@@ -87,4 +87,4 @@ A random graph of a million edges takes about half a second to build, and about 
 - Your own code can still panic or hang inside a call, in a filter's test or a value's cleanup.
 - They're checked for the value types that this folder uses, such as Text and Int, and for filters whose answer depends only on what they're given. proved.stet has those that take several calls to state.
 
-**Only tested:** which reason a call gives when it has several, that a filter's test runs just once for each thing that's shown, copies of a graph, and values of other types, including ones that can't be copied or have a cleanup. The costs are only measured. No rule rests on a check at run time, apart from that limit on handles.
+**Only tested:** which reason a call gives when it has several, how handles and refusals print, that a filter's test runs just once for each thing that's shown, copies of a graph, and values of other types, including ones that can't be copied or have a cleanup. The costs are only measured. No rule rests on a check at run time, apart from that limit on handles.

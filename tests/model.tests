@@ -13,6 +13,8 @@ pub data Trial {
   // Every handle that was ever issued, including those that must now be refused.
   issued_nodes: List<Node> = [],
   issued_edges: List<Edge> = [],
+  // How each of those prints. No two may be alike, or a log would confuse them.
+  printed: Set<Text> = Set(),
   clock: Int = 0,
 }
 
@@ -94,13 +96,15 @@ fn Trial.tick(edit self) -> Int {
 }
 
 fn Trial.note_node(edit self, node: Node, value: Int) {
-  expect not @issued_nodes.has(node)
+  expect not @issued_nodes.has(node) and not @printed.has("{node}")
+  @printed.add("{node}")
   @issued_nodes.push(node)
   @nodes[node] = value
 }
 
 fn Trial.note_edge(edit self, edge: Edge, plain: PlainEdge) {
-  expect not @issued_edges.has(edge)
+  expect not @issued_edges.has(edge) and not @printed.has("{edge}")
+  @printed.add("{edge}")
   @issued_edges.push(edge)
   @edges[edge] = plain
 }
