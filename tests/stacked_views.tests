@@ -50,12 +50,23 @@ test "a stack of views shows what plain lists do" (seed: u64, layers: Layers) {
         picture.arrows.retain(arrow => arrow.edge != hidden)
       }
       :filter_nodes(divisor) => {
-        view = view.filter_nodes((_, value) => value % divisor != 0)
+        var asked = List<Node>()
+        view = view.filter_nodes((node, value) => {
+          asked.push(node)
+          value % divisor != 0
+        })
+
+        expect asked == picture.nodes
         picture.keep_nodes(node => trial.nodes[node] % divisor != 0)
       }
       :filter_edges(divisor) => {
-        view =
-          view.filter_edges((arrow, value) => value % divisor != 0 or arrow.source < arrow.target)
+        var asked = List<Arrow>()
+        view = view.filter_edges((arrow, value) => {
+          asked.push(arrow)
+          value % divisor != 0 or arrow.source < arrow.target
+        })
+
+        expect asked == picture.arrows
         picture.arrows.retain(
           arrow => trial.edges[arrow.edge].value % divisor != 0 or arrow.source < arrow.target
         )
