@@ -206,27 +206,41 @@ fn list_shown_edges(arrows: ViewArrows<Text, Text>) -> List<Edge> {
   arrows.list().map(arrow => arrow.edge)
 }
 
-// However a view was made, none of its lists has an edge of a node that it hides.
-pub fn lists_edge_of_hidden(view: View<Text, Text>, from: Node, hidden: Node, edge: Edge) -> Bool {
-  claim if succeeds and not view.has_node(hidden) and view.graph.touches(edge, hidden) {
-    not result
+// However a view was made, an arrow that it shows comes once in each list that it belongs to, and
+// no other arrow comes at all.
+pub fn times_in_view(view: View<Text, Text>, node: Node, arrow: Arrow) -> (Int, Int, Int) {
+  claim succeeds == view.has_node(node)
+  claim if succeeds {
+    result.0 == Int(view.has_arrow(arrow))
+      and result.1 == Int(view.has_arrow(arrow) and arrow.source == node)
+      and result.2 == Int(view.has_arrow(arrow) and arrow.target == node)
   }
 
-  has_edge_in(view.edges(), edge)
-    or has_edge_in(view.outgoing(from), edge)
-    or has_edge_in(view.incoming(from), edge)
+  // None of its lists has an edge of a node that it hides.
+  claim every hidden: Node {
+    if succeeds and not view.has_node(hidden) and view.graph.touches(arrow.edge, hidden) {
+      result == (0, 0, 0)
+    }
+  }
+
+  (
+    times_shown(view.edges(), arrow),
+    times_shown(view.outgoing(node), arrow),
+    times_shown(view.incoming(node), arrow),
+  )
 }
 
-fn has_edge_in(arrows: ViewArrows<Text, Text>, edge: Edge) -> Bool {
-  claim if result {
-    any arrow: Arrow { arrows.will_give(arrow) and arrow.edge == edge }
-  }
+fn times_shown(arrows: ViewArrows<Text, Text>, wanted: Arrow) -> Int {
+  claim result == Int(arrows.will_give(wanted))
 
+  var times = 0
   for arrow in arrows {
-    if arrow.edge == edge { return true }
+    invariant times + Int(_rest.will_give(wanted)) == Int(arrows.will_give(wanted))
+
+    if arrow == wanted { times += 1 }
   }
 
-  false
+  times
 }
 
 // Compacting never gives two nodes the same handle.
