@@ -63,7 +63,9 @@ A view's `is_reversed` says whether it has been reversed an odd number of times.
 
 Views and iterators borrow the graph, so the compiler won't let you edit it while one is in use. To edit as you loop, write `for arrow in graph.outgoing(node).list()`.
 
-**Use a handle only with the graph that issued it.** Nothing ties it to one graph, so in another it may name something else. A copy of a graph, such as a snapshot for undo, takes the handles that were issued before it was made, and from then on is another graph.
+**Use a handle only with the graph that issued it.** Nothing ties it to one graph, so in another it may name something else. A copy of a graph takes the handles that were issued before it was made, and from then on is another graph.
+
+**If you undo by going back to a copy, drop every handle that's newer than the copy.** The copy issues those same handles again, so one that you keep would name whatever is added next. The simplest way is to keep the graph and whatever holds its handles, such as a selection, in one record, and copy and restore all of it.
 
 ## Costs
 A lookup, a graph's counts, and adding, moving, subdividing or removing an edge take constant time (amortized where something is added), however many edges a node has. Removing, merging or splitting a node takes time for each edge that it removes or moves. `nodes`, `edges`, `compact` and the filters visit every slot. A view copies nothing of the graph, and keeps at most a bit for each slot. Its counts are counted on each call.
@@ -83,8 +85,9 @@ A random graph of a million edges takes about half a second to build, and about 
 - No call panics or runs forever, and every list comes to an end. So a program that says `must not panic` and `must terminate` can use the package.
 
 **Where the proofs stop:**
+- They're about one graph and the calls above. Assigning a copy or a new graph to its variable can make a stale handle work again.
 - A call stops the program if memory runs out, or if a graph has issued 2^63 handles of one kind, which takes centuries. For that second case, `stet needs` lists the opt-out `out_of_memory` in your program.
 - Your own code can still panic or hang inside a call, in a filter's test or a value's cleanup.
 - They're checked for the value types that this folder uses, such as Text and Int, and for filters whose answer depends only on what they're given. proved.stet has those that take several calls to state.
 
-**Only tested:** which reason a call gives when it has several, how handles and refusals print, that a filter's test runs just once for each thing that's shown, copies of a graph, and values of other types, including ones that can't be copied or have a cleanup. The costs are only measured. No rule rests on a check at run time, apart from that limit on handles.
+**Only tested:** which reason a call gives when it has several, how handles and refusals print, that a filter's test runs just once for each thing that's shown, copies of a graph, and values of other types, including ones that can't be copied or have a cleanup. Most tests also run as JavaScript. The costs are only measured. No rule rests on a check at run time, apart from that limit on handles.
