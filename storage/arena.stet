@@ -95,6 +95,20 @@ pub fn Arena.add(edit self, take value: T) -> Id {
 
   stamp = @next_stamp
   @next_stamp = stamp_after(stamp, 1)
+  @fill(stamp, value)
+}
+
+// Puts a value back under the id that it had. Slots are reused latest first, so if removals and
+// additions are taken back latest first too, the id's slot is always the next to be filled.
+pub fn Arena.restore(edit self, id: Id, take value: T) {
+  require id.slot == (@vacant.last() else @slots.size) and id.stamp < @next_stamp
+
+  _ = @fill(id.stamp, value)
+}
+
+fn Arena.fill(edit self, stamp: Int, take value: T) -> Id {
+  proved require stamp < @next_stamp
+
   if @vacant.pop() is some(slot) {
     @slots[slot] = Entry { stamp, value }
     return Id { slot, stamp }

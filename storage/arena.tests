@@ -27,3 +27,19 @@ test "compacting frees the empty slots, and doesn't bring back the ids that they
   _ = names.add("f")
   expect not ids.any(id => names.has(id))
 }
+
+test "values go back under their own ids, and a later one still gets a new id" {
+  var names = Arena<Text>.new()
+  first = names.add("first")
+  _ = names.remove(first)
+  second = names.add("second")
+  third = names.add("third")
+
+  _ = names.remove(third)
+  _ = names.remove(second)
+  names.restore(first, "first")
+  expect names.get(first) == "first" and not names.has(second) and not names.has(third)
+
+  fourth = names.add("fourth")
+  expect fourth.slot == third.slot and fourth != third
+}

@@ -175,6 +175,56 @@ pub fn Chains.remove(edit self, member: Size) {
   }
 }
 
+// Where a member stands: in which chain, and after which other member, unless it's the first.
+pub data Place { chain: Size, previous: Size? }
+
+pub fn Chains.place_of(self, member: Size) -> Place {
+  require @chain_of(member) is not none
+
+  link = @links[member] else never
+  Place { chain: link.chain, previous: link.previous }
+}
+
+// Adds a member at any place in a chain, such as the one that it was removed from.
+pub fn Chains.insert(edit self, member: Size, place: Place) {
+  require @chain_of(member) is none
+  require if place.previous is some(previous) { @chain_of(previous) == place.chain }
+
+  Place { chain, previous } = place
+  @chains.grow_to(chain + 1, Chain {})
+  @links.grow_to(member + 1, none)
+
+  edit ends = @chains[chain]
+  var next = ends.first
+  if previous is some(before) {
+    edit link = @links[before] else never
+    next = replace(edit link.next, member)
+  } else {
+    ends.first = member
+  }
+
+  if next is some(after) {
+    edit link = @links[after] else never
+    link.previous = member
+  } else {
+    ends.last = member
+  }
+
+  @links[member] = Link { chain, previous, next }
+  ends.size += 1
+  ends.members = proof_only(inserted(ends.members, member, previous))
+}
+
+// The position that follows a member, or else the first.
+spec fn position_after(members: [Size], previous: Size?) -> Int {
+  if previous is some(before) and members.find(before) is some(at) { at + 1 } else { 0 }
+}
+
+spec fn inserted(members: [Size], member: Size, previous: Size?) -> List<Size> {
+  at = position_after(members, previous)
+  members[..at] + [member] + members[at..]
+}
+
 // Moves a member to the end of another chain. If it's in that chain already, it keeps its place.
 pub fn Chains.move_to(edit self, chain: Size, member: Size) {
   require @chain_of(member) is not none

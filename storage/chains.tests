@@ -1,5 +1,5 @@
 type Number = Int where 0 <= it < 5
-type Step = push(Number, Number) | remove(Number)
+type Step = push(Number, Number) | insert(Number, Number, Number) | remove(Number)
 
 test "chains behave like plain lists" (steps: List<Step>) {
   var chains = Chains.new(), lists = List.filled(5, List<Size>())
@@ -8,6 +8,13 @@ test "chains behave like plain lists" (steps: List<Step>) {
       :push(chain, member) => if not lists.any(list => list.has(member)) {
         chains.push(chain, member)
         lists[chain].push(member)
+      }
+      :insert(chain, member, wanted) => if not lists.any(list => list.has(member)) {
+        at = wanted % (lists[chain].size + 1)
+        place = Place { chain, previous: lists[chain].get(at - 1) }
+        chains.insert(member, place)
+        lists[chain].insert(at, member)
+        expect chains.place_of(member) == place
       }
       :remove(member) => if lists.any(list => list.has(member)) {
         chains.remove(member)
