@@ -8,12 +8,12 @@ must not panic
 must terminate
 
 part parts/terms, parts/listing, parts/rewiring, parts/compacting, parts/views, parts/view_listing
-part parts/lemmas
+part parts/changes, parts/history, parts/history_edits, parts/lemmas
 
 import bitset { BitSet }
 import ./handles
 import ./storage/arena { Arena, Moves }
-import ./storage/chains { Chains, Walk }
+import ./storage/chains { Chains, Place, Walk }
 
 pub type Node = handles.Node
 pub type Edge = handles.Edge

@@ -133,6 +133,14 @@ pub fn Arena.remove(edit self, id: Id) -> T {
   entry.value
 }
 
+// Gives an id another value, and returns the one that it had.
+pub fn Arena.exchange(edit self, id: Id, take value: T) -> T {
+  require @has(id)
+
+  edit entry = @slots[id.slot] else never
+  replace(edit entry.value, value)
+}
+
 pub spec fn Arena.is_unchanged_apart_from(self, before: Arena<T>, changed: Size) -> Bool {
   every slot: Size {
     slot == changed or identical(@slots.get(slot), before.slots.get(slot))

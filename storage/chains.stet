@@ -215,6 +215,19 @@ pub fn Chains.insert(edit self, member: Size, place: Place) {
   ends.members = proof_only(inserted(ends.members, member, previous))
 }
 
+// Moves a member to any place, and returns the one that it left.
+pub fn Chains.relocate(edit self, member: Size, place: Place) -> Place {
+  require @chain_of(member) is not none
+  require if place.previous is some(previous) {
+    previous != member and @chain_of(previous) == place.chain
+  }
+
+  left = @place_of(member)
+  @remove(member)
+  @insert(member, place)
+  left
+}
+
 // The position that follows a member, or else the first.
 spec fn position_after(members: [Size], previous: Size?) -> Int {
   if previous is some(before) and members.find(before) is some(at) { at + 1 } else { 0 }
