@@ -31,6 +31,7 @@ pub type Refused =
   | not_incoming(Edge, Node)
   | hidden_node(Node)
   | hidden_edge(Edge)
+  | open_step_has_edits
 
 Refused is Shown {
   fn text(self) -> Text {
@@ -42,6 +43,7 @@ Refused is Shown {
       :not_incoming(edge, node) => "{edge} doesn't arrive at {node}"
       :hidden_node(node) => "{node} is hidden in this view"
       :hidden_edge(edge) => "{edge} is hidden in this view"
+      :open_step_has_edits => "the open step has edits, so close or cancel it first"
     }
   }
 }

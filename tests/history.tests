@@ -1,6 +1,6 @@
 // Undo, redo and cancel, mostly on one small graph.
 
-import stablegraph { Edge, Graph, History, Node }
+import stablegraph { Edge, Graph, History, Node, Refused }
 
 data Sample { a: Node, b: Node, c: Node, p: Edge, q: Edge, r: Edge, s: Edge, t: Edge }
 
@@ -39,17 +39,17 @@ fn expect_starting_graph(history: History<Text, Int>, handles: Sample) {
 
 test "starting and stopping a history changes neither the graph nor its handles" {
   (graph, handles) = sample()
-  history = History.start(graph)
+  history = History.start(graph, 10)
   expect_starting_graph(history, handles)
   expect not history.has_open_edits()
   expect history.graph.view().reversed().without_nodes([handles.c]).out_degree(handles.b) == 3
-  expect_starting_graph(History.start(history.stop()), handles)
+  expect_starting_graph(History.start(history.stop(), 0), handles)
 }
 
 test "cancelling takes back each edit, and puts every edge back in its place" {
   (graph, handles) = sample()
   Sample { a, b, c, p, q, r, s, t } = handles
-  var history = History.start(graph)
+  var history = History.start(graph, 10)
   expect history.remove_edge(r) == 3
   d = history.add_node("d")
   u = history.add_edge(d, a, 6)
@@ -70,7 +70,7 @@ test "cancelling takes back each edit, and puts every edge back in its place" {
 
 test "an edit that changes nothing joins the open step" {
   (graph, handles) = sample()
-  var history = History.start(graph)
+  var history = History.start(graph, 10)
   match each(0..4) {
     0 => history.set_source(handles.q, handles.a)
     1 => history.set_target(handles.r, handles.b)
@@ -82,4 +82,83 @@ test "an edit that changes nothing joins the open step" {
   expect_starting_graph(history, handles)
   history.cancel_step()
   expect_starting_graph(history, handles)
+}
+
+test "an undone addition is refused until it's redone, and its handle is never issued again" {
+  (graph, _) = sample()
+  var history = History.start(graph, 10)
+  d = history.add_node("d")
+  history.close_step("Add d")
+  expect history.undo() == "Add d" and history.graph.node(d) fails :unknown_node(d)
+  expect history.redo() == "Add d" and history.graph.node(d) == "d"
+
+  _ = history.undo()
+  e = history.add_node("e")
+  history.close_step("Add e")
+  expect e != d and "{e}" != "{d}" and history.graph.node(d) fails :unknown_node(d)
+  expect history.redo() is none and history.undo_labels() == ["Add e"]
+}
+
+test "open edits hold up undo, redo and compacting, and cancelling keeps what can be redone" {
+  (graph, Sample { a, c, p, q, s, .. }) = sample()
+  var history = History.start(graph, 10)
+  history.set_edge_value(q, 20)
+  history.close_step("Weigh")
+  _ = history.undo()
+  history.set_source(p, c)
+  x = history.add_node("x")
+
+  expect history.undo() fails :open_step_has_edits
+  expect history.redo() fails :open_step_has_edits
+  expect history.compact() fails :open_step_has_edits
+  expect history.has_open_edits() and history.redo_labels() == ["Weigh"]
+  expect history.graph.node(x) == "x" and history.graph.edge(q) == 2 and outgoing(history, c) == [p]
+
+  history.cancel_step()
+  expect history.graph.node(x) fails :unknown_node(x) and outgoing(history, a) == [p, q, s]
+  expect history.set_node_value(x, "y") fails :unknown_node(x)
+  expect not history.has_open_edits()
+  history.close_step("Nothing")
+  expect history.undo_labels() == [] and history.redo() == "Weigh" and history.graph.edge(q) == 20
+}
+
+expect "{Refused.open_step_has_edits}" == "the open step has edits, so close or cancel it first"
+
+test "the oldest step is forgotten when there are too many" {
+  (graph, Sample { a, .. }) = sample()
+  var history = History.start(graph, 2)
+  for (value, label) in [("1", "One"), ("2", "Two"), ("3", "Three")] {
+    history.set_node_value(a, value)
+    history.close_step(label)
+  }
+
+  expect history.undo_labels() == ["Three", "Two"]
+  expect history.undo() == "Three" and history.undo() == "Two" and history.graph.node(a) == "1"
+  expect history.undo() is none and history.redo_labels() == ["Two", "Three"]
+}
+
+test "a limit of 0 keeps no step, but the open one can still be cancelled" {
+  (graph, Sample { a, .. }) = sample()
+  var history = History.start(graph, 0)
+  history.set_node_value(a, "1")
+  history.cancel_step()
+  expect history.graph.node(a) == "a"
+
+  history.set_node_value(a, "1")
+  history.close_step("One")
+  expect history.undo() is none and history.graph.node(a) == "1" and not history.has_open_edits()
+}
+
+test "compacting forgets the steps both ways" {
+  (graph, Sample { p, q, .. }) = sample()
+  var history = History.start(graph, Int.max_value())
+  for edge in [p, q] {
+    _ = history.remove_edge(edge)
+    history.close_step("Cut")
+  }
+
+  _ = history.undo()
+  moved = history.compact()
+  expect history.undo() is none and history.redo() is none
+  expect moved.edge(p) is none and history.graph.edge(try moved.edge(q)) == 2
 }
