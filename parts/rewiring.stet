@@ -99,15 +99,18 @@ pub fn Graph.merge_nodes(edit self, kept: Node, absorbed: Node) -> N fails Refus
     other == kept or other == absorbed or @keeps_lists(old self, other)
   }
 
+  @check_merge(kept, absorbed)
+  @by_source.move_all(absorbed.id.slot, kept.id.slot)
+  @by_target.move_all(absorbed.id.slot, kept.id.slot)
+  @node_arena.remove(absorbed.id)
+}
+
+fn Graph.check_merge(self, kept: Node, absorbed: Node) fails Refused {
   @check_node(kept)
   @check_node(absorbed)
 
   // Carrying on would remove the node that the caller means to keep.
   if kept == absorbed { fail :merge_with_itself(kept) }
-
-  @by_source.move_all(absorbed.id.slot, kept.id.slot)
-  @by_target.move_all(absorbed.id.slot, kept.id.slot)
-  @node_arena.remove(absorbed.id)
 }
 
 // Adds a node with this value, and hands it some of the edges of `node`: those in `outgoing` then
@@ -165,6 +168,16 @@ pub fn Graph.split_node(
     }
   }
 
+  @check_split(node, outgoing, incoming)
+  added = @add_node(value)
+  move_ends(edit @by_source, outgoing, added)
+  move_ends(edit @by_target, incoming, added)
+  proof split_keeps_order(@edge_arena, old @by_source, @by_source, outgoing, added.id.slot)
+  proof split_keeps_order(@edge_arena, old @by_target, @by_target, incoming, added.id.slot)
+  added
+}
+
+fn Graph.check_split(self, node: Node, outgoing: [Edge], incoming: [Edge]) fails Refused {
   @check_node(node)
   for edge in outgoing {
     if @source(edge) != node { fail :not_outgoing(edge, node) }
@@ -173,13 +186,6 @@ pub fn Graph.split_node(
   for edge in incoming {
     if @target(edge) != node { fail :not_incoming(edge, node) }
   }
-
-  added = @add_node(value)
-  move_ends(edit @by_source, outgoing, added)
-  move_ends(edit @by_target, incoming, added)
-  proof split_keeps_order(@edge_arena, old @by_source, @by_source, outgoing, added.id.slot)
-  proof split_keeps_order(@edge_arena, old @by_target, @by_target, incoming, added.id.slot)
-  added
 }
 
 fn move_ends(edit ends: Chains, edges: [Edge], node: Node) {

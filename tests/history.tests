@@ -1,6 +1,6 @@
 // Undo, redo and cancel, mostly on one small graph.
 
-import stablegraph { Edge, Graph, History, Node, Refused }
+import stablegraph { Edge, Graph, History, Node, Refused, Subdivision }
 
 data Sample { a: Node, b: Node, c: Node, p: Edge, q: Edge, r: Edge, s: Edge, t: Edge }
 
@@ -117,6 +117,7 @@ test "open edits hold up undo, redo and compacting, and cancelling keeps what ca
   history.cancel_step()
   expect history.graph.node(x) fails :unknown_node(x) and outgoing(history, a) == [p, q, s]
   expect history.set_node_value(x, "y") fails :unknown_node(x)
+  expect history.merge_nodes(a, a) fails :merge_with_itself(a)
   expect not history.has_open_edits()
   history.close_step("Nothing")
   expect history.undo_labels() == [] and history.redo() == "Weigh" and history.graph.edge(q) == 20
@@ -161,4 +162,79 @@ test "compacting forgets the steps both ways" {
   moved = history.compact()
   expect history.undo() is none and history.redo() is none
   expect moved.edge(p) is none and history.graph.edge(try moved.edge(q)) == 2
+}
+
+test "undoing a node's removal brings it back with its edges, under their own handles" {
+  (graph, handles) = sample()
+  Sample { b, p, q, r, s, t, .. } = handles
+  var history = History.start(graph, 10)
+  expect history.remove_node(b) == "b"
+  history.close_step("Delete")
+  expect edges(history.graph) == [q] and history.graph.node(b) fails :unknown_node(b)
+  for edge in [p, r, s, t] { expect history.graph.edge(edge) fails :unknown_edge(edge) }
+
+  expect history.undo() == "Delete"
+  expect_starting_graph(history, handles)
+  expect history.undo() is none
+  expect history.redo() == "Delete" and edges(history.graph) == [q]
+}
+
+test "a merge and a new value are undone and redone as one step" {
+  (graph, handles) = sample()
+  Sample { a, b, p, q, r, s, t, .. } = handles
+  var history = History.start(graph, 10)
+  expect history.merge_nodes(a, b) == "b"
+  history.set_node_value(a, "ab")
+  history.close_step("Merge")
+  expect outgoing(history, a) == [p, q, s, r, t] and incoming(history, a) == [p, r, s]
+
+  _ = history.undo()
+  expect_starting_graph(history, handles)
+
+  _ = history.redo()
+  expect outgoing(history, a) == [p, q, s, r, t] and incoming(history, a) == [p, r, s]
+  expect history.graph.node(a) == "ab" and history.graph.node(b) fails :unknown_node(b)
+}
+
+test "a subdivision and a split are undone in turn, and redone under the same handles" {
+  (graph, Sample { b, p, r, s, t, .. }) = sample()
+  var history = History.start(graph, 10)
+  Subdivision { middle: m, second_half: h } = history.subdivide_edge(p, "m", 6)
+  history.close_step("Bend")
+  n = history.split_node(b, "n", outgoing: [r], incoming: [h, s])
+  history.close_step("Split")
+  expect incoming(history, n) == [h, s] and incoming(history, b) == [r]
+
+  expect history.undo() == "Split" and history.graph.node(n) fails :unknown_node(n)
+  expect outgoing(history, b) == [r, t] and incoming(history, b) == [r, s, h]
+  expect history.undo() == "Bend" and history.graph.node(m) fails :unknown_node(m)
+  expect history.graph.edge(h) fails :unknown_edge(h) and incoming(history, b) == [p, r, s]
+  expect history.redo_labels() == ["Bend", "Split"]
+
+  expect history.redo() == "Bend" and history.redo() == "Split"
+  expect history.graph.node(m) == "m" and history.graph.node(n) == "n"
+  expect history.graph.edge(h) == 6 and incoming(history, n) == [h, s]
+}
+
+test "compacting keeps just what's in the graph, and stopping keeps the open step's edits" {
+  (graph, Sample { a, b, c, p, q, r, s, t }) = sample()
+  var history = History.start(graph, 10)
+  _ = history.remove_node(c)
+  history.close_step("Delete c")
+  _ = history.remove_edge(p)
+  history.close_step("Delete p")
+  _ = history.undo()
+
+  moved = history.compact()
+  expect moved.node(c) is none and moved.edge(q) is none and moved.edge(t) is none
+  expect not [a, b, c].any(node => history.graph.has_node(node))
+  expect not [p, q, r, s, t].any(edge => history.graph.has_edge(edge))
+  expect history.undo() is none and history.redo() is none
+
+  new_r = try moved.edge(r)
+  _ = history.remove_edge(new_r)
+  plain = history.stop()
+  expect plain.nodes().list() == [try moved.node(a), try moved.node(b)]
+  expect edges(plain) == [try moved.edge(p), try moved.edge(s)]
+  expect plain.edge(new_r) fails :unknown_edge(new_r)
 }
