@@ -80,7 +80,7 @@ pub fn Trial.node(self, pick: Pick) -> Node? { choose(@nodes.keys(), @issued_nod
 pub fn Trial.edge(self, pick: Pick) -> Edge? { choose(@edges.keys(), @issued_edges, pick) }
 
 // Chooses edges that are mostly among these, and may repeat.
-fn Trial.edges_among(self, arrows: [Arrow], picks: [Pick]) -> List<Edge> {
+pub fn Trial.edges_among(self, arrows: [Arrow], picks: [Pick]) -> List<Edge> {
   picks.filter_map(pick => choose(arrows.map(arrow => arrow.edge), @issued_edges, pick))
 }
 
