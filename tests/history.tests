@@ -238,3 +238,15 @@ test "compacting keeps just what's in the graph, and stopping keeps the open ste
   expect edges(plain) == [try moved.edge(p), try moved.edge(s)]
   expect plain.edge(new_r) fails :unknown_edge(new_r)
 }
+
+test "a copy of a history has steps of its own" {
+  (graph, handles) = sample()
+  var history = History.start(graph, 10)
+  _ = history.remove_node(handles.b)
+  history.close_step("Delete")
+
+  var copied = copy history
+  expect copied.undo() == "Delete"
+  expect_starting_graph(copied, handles)
+  expect history.undo_labels() == ["Delete"] and not history.graph.has_node(handles.b)
+}

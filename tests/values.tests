@@ -1,6 +1,6 @@
 // Graphs of a user's own types, including those that can't be copied or compared.
 
-import stablegraph { Edge, Graph, Node }
+import stablegraph { Edge, Graph, History, Node }
 
 unique type Machine { name: Text }
 unique type Cable { meters: Int }
@@ -118,4 +118,18 @@ test "each value is cleaned up once, and only when nothing holds it any more" {
 
   _ = take returned
   expect released() == [1, 2, 3, 4, 5, 6, 7]
+}
+
+test "a handle that's kept in a value works again once its removal is undone" {
+  var history = History.start(Graph<Note?, F64>.new(), 10)
+  pump = history.add_node(none)
+  bypass = history.add_edge(pump, pump, 0.0 / 0.0)
+  sticky = history.add_node(Note { about: pump, along: bypass })
+  history.close_step("Draw")
+  _ = history.remove_node(pump)
+  history.close_step("Delete")
+  _ = history.undo()
+
+  note = try history.graph.node(sticky)
+  expect history.graph.node(note.about) is none and history.graph.edge(note.along).is_nan()
 }
