@@ -92,6 +92,7 @@ pub fn Arena.add(edit self, take value: T) -> Id {
   claim result.stamp == old @next_stamp and @next_stamp == old @next_stamp + 1
   claim @size() == (old self).size() + 1
   claim @is_unchanged_apart_from(old self, result.slot)
+  claim @stock().adds((old self).stock(), result, value)
 
   stamp = @next_stamp
   @next_stamp = stamp_after(stamp, 1)
@@ -102,12 +103,17 @@ pub fn Arena.add(edit self, take value: T) -> Id {
 // additions are taken back latest first too, the id's slot is always the next to be filled.
 pub fn Arena.restore(edit self, id: Id, take value: T) {
   require id.slot == (@vacant.last() else @slots.size) and id.stamp < @next_stamp
+  claim @has(id) and (old self).id_at(id.slot) is none and @next_stamp == old @next_stamp
+  claim @is_unchanged_apart_from(old self, id.slot)
+  claim @stock().adds((old self).stock(), id, value)
 
   _ = @fill(id.stamp, value)
 }
 
 fn Arena.fill(edit self, stamp: Int, take value: T) -> Id {
   proved require stamp < @next_stamp
+  claim result.slot == ((old @vacant).last() else old @slots.size) and result.stamp == stamp
+  claim @stock().adds((old self).stock(), result, value)
 
   if @vacant.pop() is some(slot) {
     @slots[slot] = Entry { stamp, value }
@@ -127,6 +133,7 @@ pub fn Arena.remove(edit self, id: Id) -> T {
   claim identical(some(result), (old self).get(id)) and @id_at(id.slot) is none
   claim @next_stamp == old @next_stamp and @size() == (old self).size() - 1
   claim @is_unchanged_apart_from(old self, id.slot)
+  claim (old self).stock().adds(@stock(), id, result)
 
   entry = @slots[id.slot].take() else never
   @vacant.push(id.slot)
@@ -136,6 +143,11 @@ pub fn Arena.remove(edit self, id: Id) -> T {
 // Gives an id another value, and returns the one that it had.
 pub fn Arena.exchange(edit self, id: Id, take value: T) -> T {
   require @has(id)
+  claim identical(some(result), (old self).get(id)) and identical(@get(id), some(value))
+  claim @next_stamp == old @next_stamp and @size() == (old self).size()
+  claim @is_unchanged_apart_from(old self, id.slot)
+  claim identical(@stock(), (old self).stock().with_value(id, value))
+  claim identical(@stock().with_value(id, result), (old self).stock())
 
   edit entry = @slots[id.slot] else never
   replace(edit entry.value, value)
@@ -149,6 +161,52 @@ pub spec fn Arena.is_unchanged_apart_from(self, before: Arena<T>, changed: Size)
 
 // Whether an id names nothing, and is too old to be issued from now on.
 pub spec fn Arena.has_retired(self, id: Id) -> Bool { id.stamp < @next_stamp and not @has(id) }
+
+// How many slots there could ever be.
+pub spec fn slot_limit() -> Int { (1 << 56) + 1 }
+
+// What an arena holds, and the order in which it will fill its empty slots. It covers every slot
+// that there could be, so it's the same whether or not the arena has grown to have one.
+pub spec data Stock<T: Owned> { entries: List<Entry<T>?>, free: List<Int> }
+
+pub spec fn Arena.stock(self) -> Stock<T> {
+  Stock {
+    entries: range_list(0, slot_limit()).map(slot => @entry_at(slot)),
+    free: @vacant.reversed() + range_list(@slots.size, slot_limit()),
+  }
+}
+
+spec fn Arena.entry_at(self, slot: Int) -> Entry<T>? { try @slots.get(slot) }
+
+pub spec fn Stock.id_at(self, slot: Size) -> Id? {
+  Id { slot, stamp: (try (try @entries.get(slot))).stamp }
+}
+
+pub spec fn Stock.has(self, id: Id) -> Bool { @id_at(id.slot) == id }
+pub spec fn Stock.fills_next(self, id: Id) -> Bool { @free.get(0) == id.slot }
+
+pub spec fn Stock.with_value(self, id: Id, value: T) -> Stock<T> {
+  Stock { ..self, entries: @entries_with(id.slot, Entry { stamp: id.stamp, value }) }
+}
+
+pub spec fn Stock.with_added(self, id: Id, value: T) -> Stock<T> {
+  Stock { ..@with_value(id, value), free: @free[min(1, @free.size)..] }
+}
+
+pub spec fn Stock.without(self, id: Id) -> Stock<T> {
+  Stock { entries: @entries_with(id.slot, none), free: [id.slot] + @free }
+}
+
+spec fn Stock.entries_with(self, slot: Size, entry: Entry<T>?) -> List<Entry<T>?> {
+  if slot < @entries.size { @entries.with_item_at(slot, entry) } else { @entries }
+}
+
+// Whether adding this value to the other stock gives this one, and removing it gives that one back.
+pub spec fn Stock.adds(self, other: Stock<T>, id: Id, value: T) -> Bool {
+  other.fills_next(id)
+    and identical(self, other.with_added(id, value))
+    and identical(other, @without(id))
+}
 
 // Where `compact` put each value.
 pub type Moves {

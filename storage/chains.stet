@@ -7,7 +7,9 @@
 // stablegraph.stet's line covers this too, but `stet add` only goes by this module's own.
 must not panic
 
-import ./arena { Moves }
+part layout
+
+import ./arena { Moves, slot_limit }
 
 type Link { chain: Size, previous: Size?, next: Size? }
 
@@ -189,12 +191,27 @@ pub fn Chains.place_of(self, member: Size) -> Place {
 pub fn Chains.insert(edit self, member: Size, place: Place) {
   require @chain_of(member) is none
   require if place.previous is some(previous) { @chain_of(previous) == place.chain }
+  claim @chain_of(member) == place.chain
+  claim every other: Size {
+    other == member or @chain_of(other) == (old self).chain_of(other)
+  }
+
+  claim @members(place.chain) == inserted((old self).members(place.chain), member, place.previous)
+  claim every other: Size {
+    other == place.chain or @members(other) == (old self).members(other)
+  }
+
+  proof pigeonhole_in_range(@members(place.chain), other => other, 0, @links.size)
 
   Place { chain, previous } = place
   @chains.grow_to(chain + 1, Chain {})
   @links.grow_to(member + 1, none)
 
   edit ends = @chains[chain]
+  spec was = ends.members
+  spec at = position_after(was, previous)
+  prove previous == was.get(at - 1)
+
   var next = ends.first
   if previous is some(before) {
     edit link = @links[before] else never
@@ -203,6 +220,7 @@ pub fn Chains.insert(edit self, member: Size, place: Place) {
     ends.first = member
   }
 
+  prove next == was.get(at)
   if next is some(after) {
     edit link = @links[after] else never
     link.previous = member
@@ -222,9 +240,21 @@ pub fn Chains.relocate(edit self, member: Size, place: Place) -> Place {
     previous != member and @chain_of(previous) == place.chain
   }
 
+  claim result == (old self).place_of(member) and @chain_of(member) == place.chain
+  claim every other: Size {
+    other == member or @chain_of(other) == (old self).chain_of(other)
+  }
+
+  claim @layout() == (old self).layout().without(member).with_member(member, place)
+  claim @layout().without(member) == (old self).layout().without(member)
+
+  spec before = self
   left = @place_of(member)
   @remove(member)
+  spec between = self
   @insert(member, place)
+  proof layout_after_drop(before, between, member)
+  proof layout_after_insert(between, self, member, place)
   left
 }
 
