@@ -8,12 +8,13 @@ must not panic
 must terminate
 
 part parts/terms, parts/listing, parts/rewiring, parts/compacting, parts/views, parts/view_listing
-part parts/changes, parts/history, parts/history_edits, parts/lemmas
+part parts/changes, parts/history, parts/history_edits, parts/states
+part parts/lemmas, parts/history_lemmas
 
 import bitset { BitSet }
 import ./handles
-import ./storage/arena { Arena, Moves }
-import ./storage/chains { Chains, Place, Walk }
+import ./storage/arena { Arena, Moves, Stock }
+import ./storage/chains { Chains, Layout, Place, Walk }
 
 pub type Node = handles.Node
 pub type Edge = handles.Edge

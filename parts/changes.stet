@@ -19,15 +19,36 @@ type Change<N: Owned, E: Owned> =
   | move_target(Edge, Place)
 
 // Makes the changes from the last to the first, and returns those that would take that back.
-fn Graph.apply_all(edit self, take changes: List<Change<N, E>>) -> List<Change<N, E>> {
+fn Graph.apply_all(
+  edit self,
+  take changes: List<Change<N, E>>,
+  goal: ProofOnly<State<N, E>>,
+) -> List<Change<N, E>> {
+  proved require @state().leads_to(changes, goal) and @has_issued_all(changes)
+  claim identical(@state(), goal) and @remembers_issued(old self)
+  claim @state().leads_to(result, (old self).state()) and @has_issued_all(result)
+
   var left = take changes, reversal = List<Change<N, E>>()
   reversal.reserve(left.size)
-  while left.pop() is some(change) { reversal.push(@apply(change)) }
+  while left.pop() is some(change) {
+    invariant @state().leads_to(left, goal) and @has_issued_all(left)
+    invariant @state().leads_to(reversal, (old self).state()) and @has_issued_all(reversal)
+    invariant @remembers_issued(old self)
+    decreases left.size
+
+    reversal.push(@apply(change))
+  }
+
   reversal
 }
 
 // Makes a change, and returns the one that would take it back.
 fn Graph.apply(edit self, take change: Change<N, E>) -> Change<N, E> {
+  proved require @state().allows(change) and @has_issued(change)
+  claim identical(@state(), (old self).state().after(change)) and @remembers_issued(old self)
+  claim @state().goes_to(result, (old self).state()) and @has_issued(result)
+
+  spec was = self
   match take change {
     :restore_node(node, value) => {
       @node_arena.restore(node.id, value)
@@ -38,6 +59,8 @@ fn Graph.apply(edit self, take change: Change<N, E>) -> Change<N, E> {
       @edge_arena.restore(edge.id, value)
       @by_source.insert(edge.id.slot, source)
       @by_target.insert(edge.id.slot, target)
+      proof chains.layout_after_insert(was.by_source, @by_source, edge.id.slot, source)
+      proof chains.layout_after_insert(was.by_target, @by_target, edge.id.slot, target)
       :remove_edge(edge)
     }
     :remove_edge(edge) => {
@@ -45,11 +68,27 @@ fn Graph.apply(edit self, take change: Change<N, E>) -> Change<N, E> {
       target = @by_target.place_of(edge.id.slot)
       @by_source.remove(edge.id.slot)
       @by_target.remove(edge.id.slot)
+      proof chains.layout_after_drop(was.by_source, @by_source, edge.id.slot)
+      proof chains.layout_after_drop(was.by_target, @by_target, edge.id.slot)
+      proof chains.goes_back(was.by_source, edge.id.slot)
+      proof chains.goes_back(was.by_target, edge.id.slot)
       :restore_edge(edge, @edge_arena.remove(edge.id), source, target)
     }
     :set_node_value(node, value) => :set_node_value(node, @node_arena.exchange(node.id, value))
     :set_edge_value(edge, value) => :set_edge_value(edge, @edge_arena.exchange(edge.id, value))
-    :move_source(edge, place) => :move_source(edge, @by_source.relocate(edge.id.slot, place))
-    :move_target(edge, place) => :move_target(edge, @by_target.relocate(edge.id.slot, place))
+    :move_source(edge, place) => {
+      proof chains.goes_back(@by_source, edge.id.slot)
+      prove @has_edge(edge) and @by_source.chain_of(edge.id.slot) is not none
+      prove place.previous != edge.id.slot
+      prove if place.previous is some(previous) { @by_source.members(place.chain).has(previous) }
+      :move_source(edge, @by_source.relocate(edge.id.slot, place))
+    }
+    :move_target(edge, place) => {
+      proof chains.goes_back(@by_target, edge.id.slot)
+      prove @has_edge(edge) and @by_target.chain_of(edge.id.slot) is not none
+      prove place.previous != edge.id.slot
+      prove if place.previous is some(previous) { @by_target.members(place.chain).has(previous) }
+      :move_target(edge, @by_target.relocate(edge.id.slot, place))
+    }
   }
 }

@@ -11,7 +11,9 @@ pub fn History.add_node(edit self, take value: N) -> Node {
 
 pub fn History.add_edge(edit self, source: Node, target: Node, take value: E) -> Edge
     fails Refused {
+  spec given = value
   edge = @graph.add_edge(source, target, value)
+  proof added_edge_goes_back(old @graph, @graph, edge, source, target, given)
   @open.push(:remove_edge(edge))
   edge
 }
@@ -32,6 +34,7 @@ pub fn History.remove_edge(edit self, edge: Edge) -> E fails Refused {
   source = @graph.by_source.place_of(edge.id.slot)
   target = @graph.by_target.place_of(edge.id.slot)
   value = @graph.remove_edge(edge)
+  proof removed_edge_goes_back(old @graph, @graph, edge, value)
   @open.push(:restore_edge(edge, value, source, target))
   value
 }
@@ -40,6 +43,7 @@ pub fn History.set_source(edit self, edge: Edge, source: Node) fails Refused {
   @graph.check_edge(edge)
   place = @graph.by_source.place_of(edge.id.slot)
   @graph.set_source(edge, source)
+  proof moved_source_goes_back(old @graph, @graph, edge, source)
   @open.push(:move_source(edge, place))
 }
 
@@ -47,6 +51,7 @@ pub fn History.set_target(edit self, edge: Edge, target: Node) fails Refused {
   @graph.check_edge(edge)
   place = @graph.by_target.place_of(edge.id.slot)
   @graph.set_target(edge, target)
+  proof moved_target_goes_back(old @graph, @graph, edge, target)
   @open.push(:move_target(edge, place))
 }
 
@@ -65,8 +70,15 @@ pub fn History.remove_node(edit self, node: Node) -> N fails Refused {
 
 pub fn History.merge_nodes(edit self, kept: Node, absorbed: Node) -> N fails Refused {
   @graph.check_merge(kept, absorbed)
-  @set_sources(@graph.outgoing(absorbed).map(arrow => arrow.edge), kept)
-  @set_targets(@graph.incoming(absorbed).map(arrow => arrow.edge), kept)
+  proof lists_have_no_repeats(@graph, absorbed)
+  proof lists_follow_ends(@graph, absorbed)
+  outgoing = @graph.outgoing(absorbed).map(arrow => arrow.edge)
+  incoming = @graph.incoming(absorbed).map(arrow => arrow.edge)
+  prove outgoing == @graph.edges_from(absorbed) and incoming == @graph.edges_to(absorbed)
+
+  @set_sources(outgoing, kept)
+  prove @graph.edges_from(absorbed) == []
+  @set_targets(incoming, kept)
   @remove_bare_node(absorbed)
 }
 
@@ -98,15 +110,43 @@ pub fn History.subdivide_edge(
 
 // Removes a node that has no edges.
 fn History.remove_bare_node(edit self, node: Node) -> N fails Refused {
+  proved require @graph.edges_from(node) == [] and @graph.edges_to(node) == []
+
   value = copy @graph.node(node)
   @open.push(@graph.apply(:remove_node(node)))
   value
 }
 
 fn History.set_sources(edit self, edges: [Edge], source: Node) fails Refused {
-  for edge in edges { @set_source(edge, source) }
+  proved require @graph.has_node(source)
+  proved require every edge in edges { @graph.has_edge(edge) and @graph.source_of(edge) != source }
+  claim succeeds and @extends_open_step(old self)
+  claim @graph.gives_sources(old @graph, edges, source)
+
+  for done, edge in edges {
+    invariant @extends_open_step(old self)
+    invariant @graph.gives_sources(old @graph, edges[..done], source)
+
+    spec between = @graph
+    @set_source(edge, source)
+    proof gives_another_source(old @graph, between, @graph, edges[..done], edge, source)
+    prove edges[..done + 1] == edges[..done] + [edge]
+  }
 }
 
 fn History.set_targets(edit self, edges: [Edge], target: Node) fails Refused {
-  for edge in edges { @set_target(edge, target) }
+  proved require @graph.has_node(target)
+  proved require every edge in edges { @graph.has_edge(edge) and @graph.target_of(edge) != target }
+  claim succeeds and @extends_open_step(old self)
+  claim @graph.gives_targets(old @graph, edges, target)
+
+  for done, edge in edges {
+    invariant @extends_open_step(old self)
+    invariant @graph.gives_targets(old @graph, edges[..done], target)
+
+    spec between = @graph
+    @set_target(edge, target)
+    proof gives_another_target(old @graph, between, @graph, edges[..done], edge, target)
+    prove edges[..done + 1] == edges[..done] + [edge]
+  }
 }

@@ -177,7 +177,7 @@ pub fn Graph.split_node(
   added
 }
 
-fn Graph.check_split(self, node: Node, outgoing: [Edge], incoming: [Edge]) fails Refused {
+inline fn Graph.check_split(self, node: Node, outgoing: [Edge], incoming: [Edge]) fails Refused {
   @check_node(node)
   for edge in outgoing {
     if @source(edge) != node { fail :not_outgoing(edge, node) }

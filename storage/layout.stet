@@ -88,13 +88,15 @@ pub proof fn layout_after_insert(before: Chains, after: Chains, member: Size, pl
   layout_after_drop(after, before, member)
 }
 
+// Whether a member has been added at the end of a chain, and the rest are as they were.
+pub spec fn Chains.appends(self, before: Chains, chain: Size, member: Size) -> Bool {
+  @members(chain) == before.members(chain) + [member]
+    and every other: Size { other == chain or @members(other) == before.members(other) }
+}
+
 pub proof fn layout_after_push(before: Chains, after: Chains, chain: Size, member: Size) {
   require before.chain_of(member) is none
-  require after.members(chain) == before.members(chain) + [member]
-  require every other: Size {
-    other == chain or after.members(other) == before.members(other)
-  }
-
+  require after.appends(before, chain, member)
   claim before.layout() == after.layout().without(member)
 
   layout_after_drop(after, before, member)

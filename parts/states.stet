@@ -1,0 +1,115 @@
+// A graph as a plain value, and what each change does to it. None of this is compiled.
+
+part of stablegraph
+
+// All that a graph holds, in order, and which slots it will fill next. It leaves out how many
+// handles have been issued, which is the one thing that an undo must not take back. `reads_alike`
+// shows that graphs with the same state can't be told apart by reading them.
+pub spec type State<N: Owned, E: Owned> {
+  nodes: Stock<N>,
+  edges: Stock<E>,
+  sources: Layout,
+  targets: Layout,
+}
+
+pub spec fn Graph.state(self) -> State<N, E> {
+  State {
+    nodes: @node_arena.stock(),
+    edges: @edge_arena.stock(),
+    sources: @by_source.layout(),
+    targets: @by_target.layout(),
+  }
+}
+
+// Whether making the changes from the last to the first is possible, and gives the other state.
+spec fn State.leads_to(self, changes: [Change<N, E>], other: State<N, E>) -> Bool {
+  last = changes.last() else return identical(self, other)
+  @allows(last) and @after(last).leads_to(changes[..changes.size - 1], other)
+}
+
+spec fn State.goes_to(self, change: Change<N, E>, other: State<N, E>) -> Bool {
+  @allows(change) and identical(@after(change), other)
+}
+
+spec fn State.allows(self, change: Change<N, E>) -> Bool {
+  opaque
+
+  match change {
+    :restore_node(node, _) => @nodes.fills_next(node.id)
+    :remove_node(node) => @nodes.has(node.id)
+      and @sources.members(node.id.slot) == []
+      and @targets.members(node.id.slot) == []
+    :restore_edge(edge, _, source, target) =>
+      @edges.fills_next(edge.id) and @has_place(@sources, source) and @has_place(@targets, target)
+    :remove_edge(edge) => @edges.has(edge.id)
+    :set_node_value(node, _) => @nodes.has(node.id)
+    :set_edge_value(edge, _) => @edges.has(edge.id)
+    :move_source(edge, place) =>
+      @edges.has(edge.id) and @has_place(@sources.without(edge.id.slot), place)
+    :move_target(edge, place) =>
+      @edges.has(edge.id) and @has_place(@targets.without(edge.id.slot), place)
+  }
+}
+
+spec fn State.has_place(self, ends: Layout, place: Place) -> Bool {
+  @nodes.id_at(place.chain) is not none and ends.has_place(place)
+}
+
+spec fn State.after(self, change: Change<N, E>) -> State<N, E> {
+  opaque
+
+  match change {
+    :restore_node(node, value) => State { ..self, nodes: @nodes.with_added(node.id, value) }
+    :remove_node(node) => State { ..self, nodes: @nodes.without(node.id) }
+    :restore_edge(edge, value, source, target) => State {
+      nodes: @nodes,
+      edges: @edges.with_added(edge.id, value),
+      sources: @sources.with_member(edge.id.slot, source),
+      targets: @targets.with_member(edge.id.slot, target),
+    }
+    :remove_edge(edge) => State {
+      nodes: @nodes,
+      edges: @edges.without(edge.id),
+      sources: @sources.without(edge.id.slot),
+      targets: @targets.without(edge.id.slot),
+    }
+    :set_node_value(node, value) => State { ..self, nodes: @nodes.with_value(node.id, value) }
+    :set_edge_value(edge, value) => State { ..self, edges: @edges.with_value(edge.id, value) }
+    :move_source(edge, place) => State {
+      ..self,
+      sources: @sources.without(edge.id.slot).with_member(edge.id.slot, place),
+    }
+    :move_target(edge, place) => State {
+      ..self,
+      targets: @targets.without(edge.id.slot).with_member(edge.id.slot, place),
+    }
+  }
+}
+
+// Whether a handle is too old for the graph to issue from now on.
+pub spec fn Graph.has_issued_node(self, node: Node) -> Bool {
+  node.id.stamp < @node_arena.next_stamp
+}
+
+pub spec fn Graph.has_issued_edge(self, edge: Edge) -> Bool {
+  edge.id.stamp < @edge_arena.next_stamp
+}
+
+// Whether the graph has issued any handle that the change would bring back.
+spec fn Graph.has_issued(self, change: Change<N, E>) -> Bool {
+  match change {
+    :restore_node(node, _) => @has_issued_node(node)
+    :restore_edge(edge, _, _, _) => @has_issued_edge(edge)
+    else => true
+  }
+}
+
+spec fn Graph.has_issued_all(self, changes: [Change<N, E>]) -> Bool {
+  every change in changes { @has_issued(change) }
+}
+
+// Whether every handle that had been issued still counts as issued, so none can be issued again.
+pub spec fn Graph.remembers_issued(self, before: Graph<N, E>) -> Bool {
+  @node_arena.next_stamp >= before.node_arena.next_stamp
+    and @edge_arena.next_stamp >= before.edge_arena.next_stamp
+}
