@@ -24,17 +24,13 @@ pub type History<N: Owned + Copy, E: Owned + Copy> {
   claim every pub method {
     @graph.remembers_issued(old @graph) and @max_steps == old @max_steps
   }
-
-// Whether any edits since then went into the open step, and brought no handle back.
-pub spec fn History.extends_open_step(self, before: History<N, E>) -> Bool {
-  identical(@settled, before.settled)
-    and identical(@done, before.done)
-    and identical(@undone, before.undone)
-    and @max_steps == before.max_steps
-    and @open.size >= before.open.size
-    and @graph.revives_nothing(before.graph)
-    and @graph.remembers_issued(before.graph)
-}
+  claim every pub method {
+    if fails { identical(self, old self) }
+  }
+  // Every other method is an edit, which joins the open step unless it's refused.
+  claim every pub method except [close_step, cancel_step, undo, redo, compact] {
+    if succeeds { @has_open_edits() and @extends_open_step(old self) }
+  }
 
 // The changes are those that would undo the step if it's done, and redo it if it's undone.
 type Step<N: Owned, E: Owned> {
@@ -67,24 +63,46 @@ fn Graph.take_step(edit self, take step: Step<N, E>) -> Step<N, E> {
 // Starts recording a graph's edits, and keeps at most this many closed steps. The graph's handles
 // all go on working.
 pub fn History.start(take graph: Graph<N, E>, max_steps: StepLimit) -> History<N, E> {
+  claim identical(result.graph, graph) and result.max_steps == max_steps
+  claim not result.has_open_edits() and result.past().size == 0 and result.future().size == 0
+
   settled: ProofOnly<State<N, E>> = proof_only(graph.state())
   History { graph, max_steps, open: [], done: Deque(), undone: [], settled }
 }
 
 // Forgets the history, and returns the graph as it is, with the open step's edits.
-pub fn History.stop(take self) -> Graph<N, E> { take @graph }
+pub fn History.stop(take self) -> Graph<N, E> {
+  claim identical(result, @graph)
+
+  take @graph
+}
 
 pub fn History.has_open_edits(self) -> Bool { not @open.is_empty() }
 
 // The labels of the steps that can be undone, nearest first.
-pub fn History.undo_labels(self) -> List<Text> { @done.map(step => copy step.label).reversed() }
+pub fn History.undo_labels(self) -> List<Text> {
+  claim result.reversed() == @past().map(step => step.label)
+
+  @done.map(step => copy step.label).reversed()
+}
 
 // The labels of the steps that can be redone, nearest first.
-pub fn History.redo_labels(self) -> List<Text> { @undone.map(step => copy step.label).reversed() }
+pub fn History.redo_labels(self) -> List<Text> {
+  claim result.reversed() == @future().map(step => step.label)
+
+  @undone.map(step => copy step.label).reversed()
+}
 
 // Makes the open step's edits the next step to undo. That forgets all that could be redone, and the
 // oldest step if there are now too many. With no edits, it does nothing.
 pub fn History.close_step(edit self, take label: Text) {
+  claim identical(@graph, old @graph) and not @has_open_edits()
+  claim if not (old self).has_open_edits() { identical(self, old self) }
+  claim if (old self).has_open_edits() {
+    steps = (old self).past() + [Transition { label, before: old @settled, after: @graph.state() }]
+    identical(@past(), steps[max(0, steps.size - @max_steps)..]) and @future().size == 0
+  }
+
   if not @has_open_edits() { return }
   from: ProofOnly<State<N, E>> = proof_only(@graph.state())
   @done.push_back(Step { label, changes: replace(edit @open, []), from, to: @settled })
@@ -94,10 +112,30 @@ pub fn History.close_step(edit self, take label: Text) {
 }
 
 // Takes back the open step's edits, for good. Whatever could be redone before them still can.
-pub fn History.cancel_step(edit self) { _ = @graph.apply_all(replace(edit @open, []), @settled) }
+pub fn History.cancel_step(edit self) {
+  claim identical(@graph.state(), old @settled) and not @has_open_edits()
+  claim @keeps_steps(old self)
+
+  _ = @graph.apply_all(replace(edit @open, []), @settled)
+}
 
 // Takes back the latest closed step, and returns its label, or none if there's nothing to undo.
 pub fn History.undo(edit self) -> Text? fails Refused {
+  claim fails == (old self).has_open_edits()
+  claim if fails { fails :open_step_has_edits }
+  claim if succeeds {
+    if (old self).past().last() is some(step) {
+      result == step.label
+        and identical((old @graph).state(), step.after)
+        and identical(@graph.state(), step.before)
+        and identical(@past() + [step], (old self).past())
+        and identical(@future(), (old self).future() + [step])
+        and not @has_open_edits()
+    } else {
+      result is none and identical(self, old self)
+    }
+  }
+
   @check_no_open_edits()
   step = @graph.take_step(try @done.pop_back())
   label = copy step.label
@@ -108,6 +146,21 @@ pub fn History.undo(edit self) -> Text? fails Refused {
 
 // Makes the last undone step again, and returns its label, or none if there's nothing to redo.
 pub fn History.redo(edit self) -> Text? fails Refused {
+  claim fails == (old self).has_open_edits()
+  claim if fails { fails :open_step_has_edits }
+  claim if succeeds {
+    if (old self).future().last() is some(step) {
+      result == step.label
+        and identical((old @graph).state(), step.before)
+        and identical(@graph.state(), step.after)
+        and identical(@future() + [step], (old self).future())
+        and identical(@past(), (old self).past() + [step])
+        and not @has_open_edits()
+    } else {
+      result is none and identical(self, old self)
+    }
+  }
+
   @check_no_open_edits()
   step = @graph.take_step(try @undone.pop())
   label = copy step.label
@@ -118,6 +171,14 @@ pub fn History.redo(edit self) -> Text? fails Refused {
 
 // Compacts the graph, and forgets every step both ways, since they're about the old handles.
 pub fn History.compact(edit self) -> Compaction fails Refused {
+  claim fails == (old self).has_open_edits()
+  claim if fails { fails :open_step_has_edits }
+  claim if succeeds {
+    @past().size == 0 and @future().size == 0 and not @has_open_edits()
+  }
+
+  claim @graph.revives_nothing(old @graph)
+
   @check_no_open_edits()
   @done = Deque()
   @undone = []
@@ -128,4 +189,39 @@ pub fn History.compact(edit self) -> Compaction fails Refused {
 
 fn History.check_no_open_edits(self) fails Refused {
   if @has_open_edits() { fail :open_step_has_edits }
+}
+
+// The claims above are written in these terms.
+
+// A closed step's label, and the graph as it was before and after its edits.
+pub spec data Transition<N: Owned, E: Owned> {
+  label: Text,
+  before: State<N, E>,
+  after: State<N, E>,
+}
+
+// The steps that can be undone, nearest last.
+pub spec fn History.past(self) -> List<Transition<N, E>> {
+  @done.items().map(step => Transition { label: step.label, before: step.to, after: step.from })
+}
+
+// The steps that can be redone, nearest last.
+pub spec fn History.future(self) -> List<Transition<N, E>> {
+  @undone.map(step => Transition { label: step.label, before: step.from, after: step.to })
+}
+
+// Whether the closed steps are as they were, and the open one starts where it did.
+pub spec fn History.keeps_steps(self, before: History<N, E>) -> Bool {
+  identical(@settled, before.settled)
+    and identical(@done, before.done)
+    and identical(@undone, before.undone)
+    and @max_steps == before.max_steps
+}
+
+// Whether any edits since then went into the open step, and brought no handle back.
+pub spec fn History.extends_open_step(self, before: History<N, E>) -> Bool {
+  @keeps_steps(before)
+    and @open.size >= before.open.size
+    and @graph.revives_nothing(before.graph)
+    and @graph.remembers_issued(before.graph)
 }

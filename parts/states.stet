@@ -21,6 +21,20 @@ pub spec fn Graph.state(self) -> State<N, E> {
   }
 }
 
+// Graphs with the same state have the same handles, values and ends, and the same lists.
+pub proof fn reads_alike<N: Owned, E: Owned>(a: Graph<N, E>, b: Graph<N, E>) {
+  require identical(a.state(), b.state())
+  claim a.keeps_every_node(b) and a.keeps_every_edge(b)
+  claim every node: Node { a.keeps_lists(b, node) }
+  claim a.nodes().remaining() == b.nodes().remaining()
+  claim a.edges().remaining_edges() == b.edges().remaining_edges()
+
+  arena.same_stock(a.node_arena, b.node_arena)
+  arena.same_stock(a.edge_arena, b.edge_arena)
+  chains.same_chains(a.by_source, b.by_source)
+  chains.same_chains(a.by_target, b.by_target)
+}
+
 // Whether making the changes from the last to the first is possible, and gives the other state.
 spec fn State.leads_to(self, changes: [Change<N, E>], other: State<N, E>) -> Bool {
   last = changes.last() else return identical(self, other)

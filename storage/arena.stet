@@ -208,6 +208,29 @@ pub spec fn Stock.adds(self, other: Stock<T>, id: Id, value: T) -> Bool {
     and identical(other, @without(id))
 }
 
+// Arenas with the same stock have the same ids and values, in the same order.
+pub proof fn same_stock<T: Owned>(a: Arena<T>, b: Arena<T>) {
+  require identical(a.stock(), b.stock())
+  claim every slot: Size { a.id_at(slot) == b.id_at(slot) }
+  claim every id: Id { identical(a.get(id), b.get(id)) }
+  claim a.size() == b.size() and a.ids_from(0) == b.ids_from(0)
+
+  prove a.stock().free.size == slot_limit() - a.size()
+  prove every slot: Size { identical(a.entry_at(slot), a.stock().entries[slot]) }
+  prove every slot: Size { identical(b.entry_at(slot), b.stock().entries[slot]) }
+  prove every slot: Size { identical(a.entry_at(slot), b.entry_at(slot)) }
+
+  same_ids_from(a, b, 0)
+}
+
+proof fn same_ids_from<T: Owned>(a: Arena<T>, b: Arena<T>, start: Size) {
+  require every slot: Size { a.id_at(slot) == b.id_at(slot) }
+  decreases slot_limit() - start
+  claim a.ids_from(start) == b.ids_from(start)
+
+  if start < max(a.slots.size, b.slots.size) { same_ids_from(a, b, start + 1) }
+}
+
 // Where `compact` put each value.
 pub type Moves {
   // The id that each value had, by its new slot.

@@ -29,6 +29,22 @@ pub spec fn Layout.with_member(self, member: Size, place: Place) -> Layout {
   Layout { lists: @lists.with_item_at(place.chain, inserted(members, member, place.previous)) }
 }
 
+// Chains with the same layout have the same members, in the same order.
+pub proof fn same_chains(a: Chains, b: Chains) {
+  require a.layout() == b.layout()
+  claim every chain: Size { a.members(chain) == b.members(chain) }
+  claim every member: Size { a.chain_of(member) == b.chain_of(member) }
+
+  prove every chain: Size { a.members(chain) == b.members(chain) }
+  prove every member: Size {
+    if a.chain_of(member) is some(chain) { b.members(chain).has(member) }
+  }
+
+  prove every member: Size {
+    if b.chain_of(member) is some(chain) { a.members(chain).has(member) }
+  }
+}
+
 // Taking a member out and putting it back in its place changes nothing.
 pub proof fn goes_back(chains: Chains, member: Size) {
   require chains.chain_of(member) is not none
