@@ -4,6 +4,9 @@
 part of stablegraph
 
 pub fn History.add_node(edit self, take value: N) -> Node {
+  claim @graph.adds_node(old @graph, result, value) and @graph.keeps_every_edge(old @graph)
+  claim every node: Node { @graph.keeps_lists(old @graph, node) }
+
   node = @graph.add_node(value)
   @open.push(:remove_node(node))
   node
@@ -11,6 +14,28 @@ pub fn History.add_node(edit self, take value: N) -> Node {
 
 pub fn History.add_edge(edit self, source: Node, target: Node, take value: E) -> Edge
     fails Refused {
+  claim succeeds == ((old @graph).has_node(source) and (old @graph).has_node(target))
+  claim if fails reason { @graph.blames_stale_node(reason, [source, target]) }
+  claim if succeeds {
+    not (old @graph).has_edge(result)
+      and identical(@graph.edge_value(result), some(value))
+      and @graph.runs(result, source, target)
+      and @graph.edge_count() == (old @graph).edge_count() + 1
+      and every other: Edge { other == result or @graph.keeps_edge(old @graph, other) }
+  }
+
+  claim @graph.keeps_every_node(old @graph)
+
+  // It goes last at both of its ends.
+  claim if succeeds {
+    every node: Node {
+      @graph.edges_from(node)
+          == (old @graph).edges_from(node) + (if node == source { [result] } else { [] })
+        and @graph.edges_to(node)
+          == (old @graph).edges_to(node) + (if node == target { [result] } else { [] })
+    }
+  }
+
   spec given = value
   edge = @graph.add_edge(source, target, value)
   proof added_edge_goes_back(old @graph, @graph, edge, source, target, given)
@@ -20,16 +45,44 @@ pub fn History.add_edge(edit self, source: Node, target: Node, take value: E) ->
 
 // Replaces a node's value. A history doesn't lend one to be changed in place, as a Graph does.
 pub fn History.set_node_value(edit self, node: Node, take value: N) fails Refused {
+  claim succeeds == (old @graph).has_node(node)
+  claim if fails { fails :unknown_node(node) }
+  claim if succeeds { identical(@graph.node_value(node), some(value)) }
+  claim every other: Node { other == node or @graph.keeps_node(old @graph, other) }
+  claim @graph.node_count() == (old @graph).node_count() and @graph.keeps_every_edge(old @graph)
+  claim every other: Node { @graph.keeps_lists(old @graph, other) }
+
   @graph.check_node(node)
-  @open.push(@graph.apply(:set_node_value(node, value)))
+  @open.push(:set_node_value(node, @graph.node_arena.exchange(node.id, value)))
 }
 
 pub fn History.set_edge_value(edit self, edge: Edge, take value: E) fails Refused {
+  claim succeeds == (old @graph).has_edge(edge)
+  claim if fails { fails :unknown_edge(edge) }
+  claim if succeeds { identical(@graph.edge_value(edge), some(value)) }
+  claim @graph.source_of(edge) == (old @graph).source_of(edge)
+  claim @graph.target_of(edge) == (old @graph).target_of(edge)
+  claim every other: Edge { other == edge or @graph.keeps_edge(old @graph, other) }
+  claim @graph.edge_count() == (old @graph).edge_count() and @graph.keeps_every_node(old @graph)
+  claim every node: Node { @graph.keeps_lists(old @graph, node) }
+
   @graph.check_edge(edge)
-  @open.push(@graph.apply(:set_edge_value(edge, value)))
+  @open.push(:set_edge_value(edge, @graph.edge_arena.exchange(edge.id, value)))
 }
 
 pub fn History.remove_edge(edit self, edge: Edge) -> E fails Refused {
+  claim fails == not (old @graph).has_edge(edge)
+  claim if fails { fails :unknown_edge(edge) }
+  claim if succeeds {
+    identical(some(result), (old @graph).edge_value(edge))
+      and @graph.has_retired_edge(edge)
+      and @graph.edge_count() == (old @graph).edge_count() - 1
+  }
+
+  claim every other: Edge { other == edge or @graph.keeps_edge(old @graph, other) }
+  claim @graph.keeps_every_node(old @graph)
+  claim if succeeds { @graph.keeps_order_of_rest(old @graph) }
+
   @graph.check_edge(edge)
   source = @graph.by_source.place_of(edge.id.slot)
   target = @graph.by_target.place_of(edge.id.slot)
@@ -40,6 +93,26 @@ pub fn History.remove_edge(edit self, edge: Edge) -> E fails Refused {
 }
 
 pub fn History.set_source(edit self, edge: Edge, source: Node) fails Refused {
+  claim succeeds == ((old @graph).has_edge(edge) and (old @graph).has_node(source))
+  claim if fails reason {
+    @graph.blames_stale_edge(reason, [edge]) or @graph.blames_stale_node(reason, [source])
+  }
+
+  claim if succeeds {
+    @graph.source_of(edge) == source and @graph.target_of(edge) == (old @graph).target_of(edge)
+  }
+
+  claim every other: Edge { other == edge or @graph.keeps_edge(old @graph, other) }
+  claim @graph.keeps_every_node(old @graph) and @graph.keeps_edge_values(old @graph)
+
+  claim every node: Node { @graph.edges_to(node) == (old @graph).edges_to(node) }
+  claim if succeeds {
+    every node: Node {
+      @graph.edges_from(node)
+        == list_after_move((old @graph).edges_from(node), edge, node == source)
+    }
+  }
+
   @graph.check_edge(edge)
   place = @graph.by_source.place_of(edge.id.slot)
   @graph.set_source(edge, source)
@@ -48,6 +121,25 @@ pub fn History.set_source(edit self, edge: Edge, source: Node) fails Refused {
 }
 
 pub fn History.set_target(edit self, edge: Edge, target: Node) fails Refused {
+  claim succeeds == ((old @graph).has_edge(edge) and (old @graph).has_node(target))
+  claim if fails reason {
+    @graph.blames_stale_edge(reason, [edge]) or @graph.blames_stale_node(reason, [target])
+  }
+
+  claim if succeeds {
+    @graph.target_of(edge) == target and @graph.source_of(edge) == (old @graph).source_of(edge)
+  }
+
+  claim every other: Edge { other == edge or @graph.keeps_edge(old @graph, other) }
+  claim @graph.keeps_every_node(old @graph) and @graph.keeps_edge_values(old @graph)
+
+  claim every node: Node { @graph.edges_from(node) == (old @graph).edges_from(node) }
+  claim if succeeds {
+    every node: Node {
+      @graph.edges_to(node) == list_after_move((old @graph).edges_to(node), edge, node == target)
+    }
+  }
+
   @graph.check_edge(edge)
   place = @graph.by_target.place_of(edge.id.slot)
   @graph.set_target(edge, target)
@@ -58,23 +150,95 @@ pub fn History.set_target(edit self, edge: Edge, target: Node) fails Refused {
 // The other edits are made of those above, once nothing is left that could refuse them partway.
 
 pub fn History.remove_node(edit self, node: Node) -> N fails Refused {
+  claim fails == not (old @graph).has_node(node)
+  claim if fails { fails :unknown_node(node) }
+  claim if succeeds {
+    identical(some(result), (old @graph).node_value(node))
+      and @graph.has_retired_node(node)
+      and @graph.node_count() == (old @graph).node_count() - 1
+  }
+
+  claim every other: Node { other == node or @graph.keeps_node(old @graph, other) }
+  claim every edge: Edge {
+    if (old @graph).touches(edge, node) {
+      @graph.has_retired_edge(edge)
+    } else {
+      @graph.keeps_edge(old @graph, edge)
+    }
+  }
+
+  claim @graph.keeps_order_of_rest(old @graph)
+
   @graph.check_node(node)
   while @graph.any_edge_at(node) is some(edge) {
+    invariant @extends_open_step(old self) and @graph.keeps_every_node(old @graph)
+    invariant @graph.keeps_order_of_rest(old @graph)
+    invariant every other: Edge {
+      @graph.keeps_edge(old @graph, other)
+        or ((old @graph).touches(other, node) and @graph.has_retired_edge(other))
+    }
+
     decreases @graph.edge_count()
 
+    spec between = @graph
     _ = @remove_edge(edge)
+    proof order_is_kept_twice(old @graph, between, @graph)
   }
 
   @remove_bare_node(node)
 }
 
 pub fn History.merge_nodes(edit self, kept: Node, absorbed: Node) -> N fails Refused {
+  claim succeeds
+    == ((old @graph).has_node(kept) and (old @graph).has_node(absorbed) and kept != absorbed)
+  claim if fails reason {
+    @graph.blames_stale_node(reason, [kept, absorbed])
+      or (reason == :merge_with_itself(kept) and kept == absorbed)
+  }
+
+  claim if succeeds {
+    identical(some(result), (old @graph).node_value(absorbed))
+      and @graph.has_retired_node(absorbed)
+      and @graph.node_count() == (old @graph).node_count() - 1
+  }
+
+  claim if succeeds {
+    every edge: Edge {
+      source = (old @graph).source_of(edge)
+      target = (old @graph).target_of(edge)
+      @graph.source_of(edge) == (if source == absorbed { some(kept) } else { source })
+        and @graph.target_of(edge) == (if target == absorbed { some(kept) } else { target })
+    }
+  }
+
+  claim every other: Node { other == absorbed or @graph.keeps_node(old @graph, other) }
+  claim @graph.keeps_edge_values(old @graph)
+
+  // The absorbed node's edges go last, in their old order.
+  claim if succeeds {
+    @graph.edges_from(kept) == (old @graph).edges_from(kept) + (old @graph).edges_from(absorbed)
+      and @graph.edges_to(kept) == (old @graph).edges_to(kept) + (old @graph).edges_to(absorbed)
+  }
+
+  claim every other: Node {
+    other == kept or other == absorbed or @graph.keeps_lists(old @graph, other)
+  }
+
   @graph.check_merge(kept, absorbed)
   proof lists_have_no_repeats(@graph, absorbed)
   proof lists_follow_ends(@graph, absorbed)
   outgoing = @graph.outgoing(absorbed).map(arrow => arrow.edge)
   incoming = @graph.incoming(absorbed).map(arrow => arrow.edge)
   prove outgoing == @graph.edges_from(absorbed) and incoming == @graph.edges_to(absorbed)
+
+  prove every other: Node {
+    other == absorbed
+      or (@graph.edges_from(other).filter(edge => not outgoing.has(edge))
+          == @graph.edges_from(other)
+        and @graph.edges_to(other).filter(edge => not incoming.has(edge)) == @graph.edges_to(other))
+  } by {
+    lists_stay_apart(@graph, other, absorbed)
+  }
 
   @set_sources(outgoing, kept)
   prove @graph.edges_from(absorbed) == []
@@ -89,6 +253,51 @@ pub fn History.split_node(
   outgoing: [Edge] = [],
   incoming: [Edge] = [],
 ) -> Node fails Refused {
+  claim succeeds
+    == ((old @graph).has_node(node)
+      and outgoing.all(edge => (old @graph).source_of(edge) == node)
+      and incoming.all(edge => (old @graph).target_of(edge) == node))
+  claim if fails reason {
+    @graph.blames_stale_node(reason, [node])
+      or @graph.blames_stale_edge(reason, outgoing + incoming)
+      or (reason is :not_outgoing(edge, at)
+        and at == node
+        and outgoing.has(edge)
+        and @graph.source_of(edge) != node)
+      or (reason is :not_incoming(edge, at)
+        and at == node
+        and incoming.has(edge)
+        and @graph.target_of(edge) != node)
+  }
+
+  claim if succeeds { @graph.adds_node(old @graph, result, value) }
+  claim if succeeds {
+    every edge: Edge {
+      @graph.source_of(edge)
+          == (if outgoing.has(edge) { some(result) } else { (old @graph).source_of(edge) })
+        and @graph.target_of(edge)
+          == (if incoming.has(edge) { some(result) } else { (old @graph).target_of(edge) })
+    }
+  }
+
+  claim @graph.keeps_edge_values(old @graph)
+
+  // The edges that move come in the order given, and the rest keep theirs.
+  claim if succeeds {
+    @graph.edges_from(result) == without_repeats(outgoing)
+      and @graph.edges_to(result) == without_repeats(incoming)
+  }
+
+  claim if succeeds {
+    every other: Node {
+      other == result
+        or (@graph.edges_from(other)
+            == (old @graph).edges_from(other).filter(edge => not outgoing.has(edge))
+          and @graph.edges_to(other)
+            == (old @graph).edges_to(other).filter(edge => not incoming.has(edge)))
+    }
+  }
+
   @graph.check_split(node, outgoing, incoming)
   added = @add_node(value)
   @set_sources(outgoing, added)
@@ -102,6 +311,40 @@ pub fn History.subdivide_edge(
   take node_value: N,
   take edge_value: E,
 ) -> Subdivision fails Refused {
+  claim succeeds == (old @graph).has_edge(edge)
+  claim if fails { fails :unknown_edge(edge) }
+  claim if succeeds {
+    @graph.adds_node(old @graph, result.middle, node_value)
+      and @graph.source_of(edge) == (old @graph).source_of(edge)
+      and @graph.target_of(edge) == result.middle
+      and identical(@graph.edge_value(edge), (old @graph).edge_value(edge))
+  }
+
+  claim if succeeds {
+    not (old @graph).has_edge(result.second_half)
+      and @graph.source_of(result.second_half) == result.middle
+      and @graph.target_of(result.second_half) == (old @graph).target_of(edge)
+      and identical(@graph.edge_value(result.second_half), some(edge_value))
+      and @graph.edge_count() == (old @graph).edge_count() + 1
+  }
+
+  claim if succeeds {
+    every other: Edge {
+      other == edge or other == result.second_half or @graph.keeps_edge(old @graph, other)
+    }
+  }
+
+  // The first half keeps its place at the source, and the second goes last at the target.
+  claim if succeeds {
+    every node: Node {
+      node == result.middle
+        or (@graph.edges_from(node) == (old @graph).edges_from(node)
+          and @graph.edges_to(node)
+            == (old @graph).edges_to(node).filter(other => other != edge)
+              + (if (old @graph).target_of(edge) == node { [result.second_half] } else { [] }))
+    }
+  }
+
   target = @graph.target(edge)
   middle = @add_node(node_value)
   @set_target(edge, middle)
@@ -109,11 +352,18 @@ pub fn History.subdivide_edge(
 }
 
 // Removes a node that has no edges.
-fn History.remove_bare_node(edit self, node: Node) -> N fails Refused {
+fn History.remove_bare_node(edit self, node: Node) -> N {
   proved require @graph.edges_from(node) == [] and @graph.edges_to(node) == []
+  proved require @graph.has_node(node)
+  claim @extends_open_step(old self) and @has_open_edits()
+  claim identical(some(result), (old @graph).node_value(node))
+  claim @graph.has_retired_node(node) and @graph.node_count() == (old @graph).node_count() - 1
+  claim every other: Node { other == node or @graph.keeps_node(old @graph, other) }
+  claim every other: Node { @graph.keeps_lists(old @graph, other) }
+  claim @graph.keeps_every_edge(old @graph)
 
-  value = copy @graph.node(node)
-  @open.push(@graph.apply(:remove_node(node)))
+  value = @graph.node_arena.remove(node.id)
+  @open.push(:restore_node(node, value))
   value
 }
 

@@ -195,7 +195,20 @@ proof fn lists_follow_ends<N: Owned, E: Owned>(graph: Graph<N, E>, node: Node) {
   }
 }
 
-// Nor do they have any edge twice.
+// So leaving out another node's edges leaves them as they were.
+proof fn lists_stay_apart<N: Owned, E: Owned>(graph: Graph<N, E>, node: Node, other: Node) {
+  claim node == other
+    or graph.edges_from(node).filter(edge => not graph.edges_from(other).has(edge))
+      == graph.edges_from(node)
+  claim node == other
+    or graph.edges_to(node).filter(edge => not graph.edges_to(other).has(edge))
+      == graph.edges_to(node)
+
+  lists_follow_ends(graph, node)
+  lists_follow_ends(graph, other)
+}
+
+// A node's lists have no edge twice.
 proof fn lists_have_no_repeats<N: Owned, E: Owned>(graph: Graph<N, E>, node: Node) {
   claim without_repeats(graph.edges_from(node)) == graph.edges_from(node)
   claim without_repeats(graph.edges_to(node)) == graph.edges_to(node)
