@@ -48,47 +48,61 @@ fn Graph.apply(edit self, take change: Change<N, E>) -> Change<N, E> {
   claim identical(@state(), (old self).state().after(change)) and @remembers_issued(old self)
   claim @state().goes_to(result, (old self).state()) and @has_issued(result)
 
-  spec was = self
   match take change {
     :restore_node(node, value) => {
       @node_arena.restore(node.id, value)
       :remove_node(node)
     }
     :remove_node(node) => :restore_node(node, @node_arena.remove(node.id))
-    :restore_edge(edge, value, source, target) => {
-      @edge_arena.restore(edge.id, value)
-      @by_source.insert(edge.id.slot, source)
-      @by_target.insert(edge.id.slot, target)
-      proof chains.layout_after_insert(was.by_source, @by_source, edge.id.slot, source)
-      proof chains.layout_after_insert(was.by_target, @by_target, edge.id.slot, target)
-      :remove_edge(edge)
-    }
-    :remove_edge(edge) => {
-      source = @by_source.place_of(edge.id.slot)
-      target = @by_target.place_of(edge.id.slot)
-      @by_source.remove(edge.id.slot)
-      @by_target.remove(edge.id.slot)
-      proof chains.layout_after_drop(was.by_source, @by_source, edge.id.slot)
-      proof chains.layout_after_drop(was.by_target, @by_target, edge.id.slot)
-      proof chains.goes_back(was.by_source, edge.id.slot)
-      proof chains.goes_back(was.by_target, edge.id.slot)
-      :restore_edge(edge, @edge_arena.remove(edge.id), source, target)
-    }
+    :restore_edge(edge, value, source, target) => @put_edge_back(edge, value, source, target)
+    :remove_edge(edge) => @take_edge_out(edge)
     :set_node_value(node, value) => :set_node_value(node, @node_arena.exchange(node.id, value))
     :set_edge_value(edge, value) => :set_edge_value(edge, @edge_arena.exchange(edge.id, value))
     :move_source(edge, place) => {
-      proof chains.goes_back(@by_source, edge.id.slot)
-      prove @has_edge(edge) and @by_source.chain_of(edge.id.slot) is not none
-      prove place.previous != edge.id.slot
-      prove if place.previous is some(previous) { @by_source.members(place.chain).has(previous) }
+      proof chains.place_is_there(@by_source, edge.id.slot, place)
       :move_source(edge, @by_source.relocate(edge.id.slot, place))
     }
     :move_target(edge, place) => {
-      proof chains.goes_back(@by_target, edge.id.slot)
-      prove @has_edge(edge) and @by_target.chain_of(edge.id.slot) is not none
-      prove place.previous != edge.id.slot
-      prove if place.previous is some(previous) { @by_target.members(place.chain).has(previous) }
+      proof chains.place_is_there(@by_target, edge.id.slot, place)
       :move_target(edge, @by_target.relocate(edge.id.slot, place))
     }
   }
+}
+
+fn Graph.put_edge_back(
+  edit self,
+  edge: Edge,
+  take value: E,
+  source: Place,
+  target: Place,
+) -> Change<N, E> {
+  proved require @state().allows(:restore_edge(edge, value, source, target))
+    and @has_issued_edge(edge)
+  claim identical(@state(), (old self).state().after(:restore_edge(edge, value, source, target)))
+  claim @state().goes_to(result, (old self).state())
+  claim @has_issued(result) and @remembers_issued(old self)
+
+  @edge_arena.restore(edge.id, value)
+  @by_source.insert(edge.id.slot, source)
+  @by_target.insert(edge.id.slot, target)
+  proof chains.layout_after_insert(old @by_source, @by_source, edge.id.slot, source)
+  proof chains.layout_after_insert(old @by_target, @by_target, edge.id.slot, target)
+  :remove_edge(edge)
+}
+
+fn Graph.take_edge_out(edit self, edge: Edge) -> Change<N, E> {
+  require @has_edge(edge)
+  claim identical(@state(), (old self).state().after(:remove_edge(edge)))
+  claim @state().goes_to(result, (old self).state())
+  claim @has_issued(result) and @remembers_issued(old self)
+
+  source = @by_source.place_of(edge.id.slot)
+  target = @by_target.place_of(edge.id.slot)
+  @by_source.remove(edge.id.slot)
+  @by_target.remove(edge.id.slot)
+  value = @edge_arena.remove(edge.id)
+  proof chains.layout_after_drop(old @by_source, @by_source, edge.id.slot)
+  proof chains.layout_after_drop(old @by_target, @by_target, edge.id.slot)
+  proof removed_edge_goes_back(old self, self, edge, value)
+  :restore_edge(edge, value, source, target)
 }

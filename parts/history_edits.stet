@@ -227,8 +227,8 @@ pub fn History.merge_nodes(edit self, kept: Node, absorbed: Node) -> N fails Ref
   @graph.check_merge(kept, absorbed)
   proof lists_have_no_repeats(@graph, absorbed)
   proof lists_follow_ends(@graph, absorbed)
-  outgoing = @graph.outgoing(absorbed).map(arrow => arrow.edge)
-  incoming = @graph.incoming(absorbed).map(arrow => arrow.edge)
+  outgoing = edges_of(@graph.outgoing(absorbed))
+  incoming = edges_of(@graph.incoming(absorbed))
   prove outgoing == @graph.edges_from(absorbed) and incoming == @graph.edges_to(absorbed)
 
   prove every other: Node {
@@ -240,10 +240,30 @@ pub fn History.merge_nodes(edit self, kept: Node, absorbed: Node) -> N fails Ref
     lists_stay_apart(@graph, other, absorbed)
   }
 
+  prove every edge in outgoing { @graph.has_edge(edge) and @graph.source_of(edge) == absorbed }
+  prove every edge in incoming { @graph.has_edge(edge) and @graph.target_of(edge) == absorbed }
+
+  spec before = @graph
   @set_sources(outgoing, kept)
+  prove @graph.gives_sources(before, outgoing, kept)
   prove @graph.edges_from(absorbed) == []
+  prove @graph.has_node(kept)
+  prove every edge in incoming { @graph.has_edge(edge) and @graph.target_of(edge) == absorbed }
+
+  spec between = @graph
   @set_targets(incoming, kept)
+  prove @graph.gives_targets(between, incoming, kept)
+  prove @graph.edges_from(absorbed) == [] and @graph.edges_to(absorbed) == []
+  prove @graph.has_node(absorbed)
+  prove @graph.by_source.members(absorbed.id.slot) == []
+  prove @graph.by_target.members(absorbed.id.slot) == []
   @remove_bare_node(absorbed)
+}
+
+fn edges_of<N: Owned, E: Owned>(arrows: Arrows<N, E>) -> List<Edge> {
+  claim result == arrows.remaining_edges()
+
+  arrows.map(arrow => arrow.edge)
 }
 
 pub fn History.split_node(
@@ -299,7 +319,15 @@ pub fn History.split_node(
   }
 
   @graph.check_split(node, outgoing, incoming)
+  prove every edge in outgoing { @graph.has_edge(edge) and @graph.source_of(edge) == node }
+  prove every edge in incoming { @graph.has_edge(edge) and @graph.target_of(edge) == node }
+
   added = @add_node(value)
+  prove added != node and @graph.has_node(added)
+  prove every edge in outgoing { @graph.has_edge(edge) and @graph.source_of(edge) == node }
+  prove every edge in incoming { @graph.has_edge(edge) and @graph.target_of(edge) == node }
+  prove @graph.edges_from(added) == [] and @graph.edges_to(added) == []
+
   @set_sources(outgoing, added)
   @set_targets(incoming, added)
   added
@@ -353,8 +381,7 @@ pub fn History.subdivide_edge(
 
 // Removes a node that has no edges.
 fn History.remove_bare_node(edit self, node: Node) -> N {
-  proved require @graph.edges_from(node) == [] and @graph.edges_to(node) == []
-  proved require @graph.has_node(node)
+  require @graph.has_node(node) and @graph.any_edge_at(node) is none
   claim @extends_open_step(old self) and @has_open_edits()
   claim identical(some(result), (old @graph).node_value(node))
   claim @graph.has_retired_node(node) and @graph.node_count() == (old @graph).node_count() - 1
@@ -367,36 +394,59 @@ fn History.remove_bare_node(edit self, node: Node) -> N {
   value
 }
 
+// The next two state what they need in an `if`. With a `proved require`, a program that says `must
+// not panic` couldn't use their claims to prove the guards of their callers.
+
 fn History.set_sources(edit self, edges: [Edge], source: Node) fails Refused {
-  proved require @graph.has_node(source)
-  proved require every edge in edges { @graph.has_edge(edge) and @graph.source_of(edge) != source }
-  claim succeeds and @extends_open_step(old self)
-  claim @graph.gives_sources(old @graph, edges, source)
+  spec can_move = (old @graph).has_node(source) and every edge in edges {
+    (old @graph).has_edge(edge) and (old @graph).source_of(edge) != source
+  }
+
+  claim if can_move { succeeds and @graph.gives_sources(old @graph, edges, source) }
+  claim @extends_open_step(old self)
+  claim @graph.keeps_every_node(old @graph) and @graph.keeps_edge_values(old @graph)
+  claim every edge: Edge { @graph.target_of(edge) == (old @graph).target_of(edge) }
+  claim every node: Node { @graph.edges_to(node) == (old @graph).edges_to(node) }
 
   for done, edge in edges {
     invariant @extends_open_step(old self)
-    invariant @graph.gives_sources(old @graph, edges[..done], source)
+    invariant if can_move { @graph.gives_sources(old @graph, edges[..done], source) }
 
     spec between = @graph
     @set_source(edge, source)
-    proof gives_another_source(old @graph, between, @graph, edges[..done], edge, source)
+    prove if can_move {
+      @graph.gives_sources(old @graph, edges[..done] + [edge], source)
+    } by {
+      gives_another_source(old @graph, between, @graph, edges[..done], edge, source)
+    }
+
     prove edges[..done + 1] == edges[..done] + [edge]
   }
 }
 
 fn History.set_targets(edit self, edges: [Edge], target: Node) fails Refused {
-  proved require @graph.has_node(target)
-  proved require every edge in edges { @graph.has_edge(edge) and @graph.target_of(edge) != target }
-  claim succeeds and @extends_open_step(old self)
-  claim @graph.gives_targets(old @graph, edges, target)
+  spec can_move = (old @graph).has_node(target) and every edge in edges {
+    (old @graph).has_edge(edge) and (old @graph).target_of(edge) != target
+  }
+
+  claim if can_move { succeeds and @graph.gives_targets(old @graph, edges, target) }
+  claim @extends_open_step(old self)
+  claim @graph.keeps_every_node(old @graph) and @graph.keeps_edge_values(old @graph)
+  claim every edge: Edge { @graph.source_of(edge) == (old @graph).source_of(edge) }
+  claim every node: Node { @graph.edges_from(node) == (old @graph).edges_from(node) }
 
   for done, edge in edges {
     invariant @extends_open_step(old self)
-    invariant @graph.gives_targets(old @graph, edges[..done], target)
+    invariant if can_move { @graph.gives_targets(old @graph, edges[..done], target) }
 
     spec between = @graph
     @set_target(edge, target)
-    proof gives_another_target(old @graph, between, @graph, edges[..done], edge, target)
+    prove if can_move {
+      @graph.gives_targets(old @graph, edges[..done] + [edge], target)
+    } by {
+      gives_another_target(old @graph, between, @graph, edges[..done], edge, target)
+    }
+
     prove edges[..done + 1] == edges[..done] + [edge]
   }
 }

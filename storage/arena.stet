@@ -170,6 +170,13 @@ pub spec fn slot_limit() -> Int { (1 << 56) + 1 }
 pub spec data Stock<T: Owned> { entries: List<Entry<T>?>, free: List<Int> }
 
 pub spec fn Arena.stock(self) -> Stock<T> {
+  opaque
+
+  claim every slot: Size { result.id_at(slot) == @id_at(slot) }
+  claim every id: Id {
+    result.fills_next(id) == (id.slot == (@vacant.last() else @slots.size))
+  }
+
   Stock {
     entries: range_list(0, slot_limit()).map(slot => @entry_at(slot)),
     free: @vacant.reversed() + range_list(@slots.size, slot_limit()),
@@ -203,6 +210,8 @@ spec fn Stock.entries_with(self, slot: Size, entry: Entry<T>?) -> List<Entry<T>?
 
 // Whether adding this value to the other stock gives this one, and removing it gives that one back.
 pub spec fn Stock.adds(self, other: Stock<T>, id: Id, value: T) -> Bool {
+  opaque
+
   other.fills_next(id)
     and identical(self, other.with_added(id, value))
     and identical(other, @without(id))

@@ -240,20 +240,22 @@ pub fn Chains.relocate(edit self, member: Size, place: Place) -> Place {
     previous != member and @chain_of(previous) == place.chain
   }
 
-  claim result == (old self).place_of(member) and @chain_of(member) == place.chain
+  claim @chain_of(member) == place.chain and result.chain == (old self).chain_of(member)
   claim every other: Size {
     other == member or @chain_of(other) == (old self).chain_of(other)
   }
 
   claim @layout() == (old self).layout().without(member).with_member(member, place)
-  claim @layout().without(member) == (old self).layout().without(member)
+  claim @layout().without(member).has_place(result)
+  claim @layout().without(member).with_member(member, result) == (old self).layout()
 
   spec before = self
   left = @place_of(member)
   @remove(member)
   spec between = self
-  @insert(member, place)
   proof layout_after_drop(before, between, member)
+  proof goes_back(before, member)
+  @insert(member, place)
   proof layout_after_insert(between, self, member, place)
   left
 }

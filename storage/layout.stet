@@ -8,6 +8,8 @@ part of chains
 pub spec data Layout { lists: List<List<Size>> }
 
 pub spec fn Chains.layout(self) -> Layout {
+  opaque
+
   claim result.lists.size == slot_limit()
   claim every chain: Size { result.members(chain) == @members(chain) }
 
@@ -43,6 +45,16 @@ pub proof fn same_chains(a: Chains, b: Chains) {
   prove every member: Size {
     if b.chain_of(member) is some(chain) { a.members(chain).has(member) }
   }
+}
+
+// A place that's there without some member comes after another member of its chain, if any.
+pub proof fn place_is_there(chains: Chains, member: Size, place: Place) {
+  claim chains.layout().without(member).has_place(place)
+    == if place.previous is some(previous) {
+      previous != member and chains.chain_of(previous) == place.chain
+    } else {
+      true
+    }
 }
 
 // Taking a member out and putting it back in its place changes nothing.
@@ -115,12 +127,27 @@ pub proof fn layout_after_push(before: Chains, after: Chains, chain: Size, membe
   require after.appends(before, chain, member)
   claim before.layout() == after.layout().without(member)
 
+  prove every number: Size {
+    before.members(number) == after.members(number).filter(other => other != member)
+  } by {
+    each_is_listed_once(before, number, member)
+    prove before.members(number).filter(other => other != member) == before.members(number)
+    cases number == chain
+  }
+
   layout_after_drop(after, before, member)
 }
 
 pub proof fn layout_after_move(before: Chains, after: Chains, chain: Size, member: Size) {
   require after.moves(before, chain, member)
   claim after.layout().without(member) == before.layout().without(member)
+
+  prove every number: Size {
+    after.members(number).filter(other => other != member)
+      == before.members(number).filter(other => other != member)
+  } by {
+    cases number == chain
+  }
 
   same_layout(after.layout().without(member), before.layout().without(member))
 }
