@@ -329,13 +329,8 @@ pub fn act_and_stop(take history: SampleHistory, actions: [Action]) -> Sample {
     if history.graph.has_edge(edge) { result.has_edge(edge) or result.has_retired_edge(edge) }
   }
 
-  spec before = history.graph
   var acting = take history
-  for action in actions {
-    invariant acting.graph.remembers_issued(before)
-
-    try_action(edit acting, action)
-  }
+  for action in actions { try_action(edit acting, action) }
 
   acting.stop()
 }

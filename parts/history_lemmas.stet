@@ -20,6 +20,8 @@ proof fn added_edge_goes_back<N: Owned, E: Owned>(
   claim after.state().goes_to(:remove_edge(edge), before.state())
 
   chains.layout_after_push(before.by_source, after.by_source, source.id.slot, edge.id.slot)
+
+  // The same goes for the other end.
   chains.layout_after_push(before.by_target, after.by_target, target.id.slot, edge.id.slot)
 }
 
@@ -39,8 +41,10 @@ proof fn removed_edge_goes_back<N: Owned, E: Owned>(
   claim after.state().goes_to(:restore_edge(edge, value, source, target), before.state())
 
   chains.layout_after_drop(before.by_source, after.by_source, edge.id.slot)
-  chains.layout_after_drop(before.by_target, after.by_target, edge.id.slot)
   chains.goes_back(before.by_source, edge.id.slot)
+
+  // The same goes for the other end.
+  chains.layout_after_drop(before.by_target, after.by_target, edge.id.slot)
   chains.goes_back(before.by_target, edge.id.slot)
 }
 
@@ -207,8 +211,6 @@ proof fn edges_in_chain<E: Owned>(edges: Arena<E>, ends: Chains, chain: Size, ed
   prove every slot in ends.members(chain) { ends.chain_of(slot) == chain }
   prove every slot in ends.members(chain) { edges.has(edges.id_in(slot)) }
   prove ends.members(chain).has(edge.id.slot) == (ends.chain_of(edge.id.slot) == chain)
-
-  if edges.has(edge.id) { edges_in_has(edges, ends.members(chain), edge) }
 }
 
 // So leaving out another node's edges leaves them as they were.

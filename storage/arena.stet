@@ -224,11 +224,6 @@ pub proof fn same_stock<T: Owned>(a: Arena<T>, b: Arena<T>) {
   claim every id: Id { identical(a.get(id), b.get(id)) }
   claim a.size() == b.size() and a.ids_from(0) == b.ids_from(0)
 
-  prove a.stock().free.size == slot_limit() - a.size()
-  prove every slot: Size { identical(a.entry_at(slot), a.stock().entries[slot]) }
-  prove every slot: Size { identical(b.entry_at(slot), b.stock().entries[slot]) }
-  prove every slot: Size { identical(a.entry_at(slot), b.entry_at(slot)) }
-
   same_ids_from(a, b, 0)
 }
 

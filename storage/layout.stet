@@ -41,10 +41,6 @@ pub proof fn same_chains(a: Chains, b: Chains) {
   prove every member: Size {
     if a.chain_of(member) is some(chain) { b.members(chain).has(member) }
   }
-
-  prove every member: Size {
-    if b.chain_of(member) is some(chain) { a.members(chain).has(member) }
-  }
 }
 
 // A place that's there without some member comes after another member of its chain, if any.
@@ -88,8 +84,6 @@ pub proof fn goes_back(chains: Chains, member: Size) {
 pub proof fn layout_after_drop(before: Chains, after: Chains, member: Size) {
   require after.drops(before, member)
   claim after.layout() == before.layout().without(member)
-
-  same_layout(after.layout(), before.layout().without(member))
 }
 
 pub proof fn layout_after_insert(before: Chains, after: Chains, member: Size, place: Place) {
@@ -104,16 +98,12 @@ pub proof fn layout_after_insert(before: Chains, after: Chains, member: Size, pl
   claim before.layout() == after.layout().without(member)
 
   same_layout(after.layout(), before.layout().with_member(member, place))
-  prove every chain: Size { not before.members(chain).has(member) }
   insert_is_filtered_out(before.members(place.chain), member, place.previous)
   prove every chain: Size {
     before.members(chain) == after.members(chain).filter(other => other != member)
   } by {
-    cases chain == place.chain
     filtered_out(before.members(chain), member)
   }
-
-  layout_after_drop(after, before, member)
 }
 
 // Whether a member has been added at the end of a chain, and the rest are as they were.
@@ -132,10 +122,7 @@ pub proof fn layout_after_push(before: Chains, after: Chains, chain: Size, membe
   } by {
     each_is_listed_once(before, number, member)
     prove before.members(number).filter(other => other != member) == before.members(number)
-    cases number == chain
   }
-
-  layout_after_drop(after, before, member)
 }
 
 pub proof fn layout_after_move(before: Chains, after: Chains, chain: Size, member: Size) {
@@ -161,8 +148,4 @@ proof fn same_layout(a: Layout, b: Layout) {
 proof fn insert_is_filtered_out(members: [Size], member: Size, previous: Size?) {
   require not members.has(member)
   claim inserted(members, member, previous).filter(other => other != member) == members
-
-  at = position_after(members, previous)
-  prove members[..at].filter(other => other != member) == members[..at]
-  prove members[at..].filter(other => other != member) == members[at..]
 }
