@@ -1,5 +1,5 @@
 # stablegraph
-An editable directed multigraph for Stet programs, such as a diagram editor or a network model. Nodes and edges carry your own values, and loops and parallel edges are allowed. Each gets a small handle that you can copy, sort or use as a Map's key, and that keeps working while the graph is edited. Once the thing is removed, its handle is refused for good.
+An editable directed multigraph for Stet programs, such as a diagram editor or a network model. Nodes and edges carry your own values, and loops and parallel edges are allowed. Each gets a small handle that you can copy, sort or use as a Map's key, and that keeps working while the graph is edited. Once the thing is removed, its handle is refused for good, unless you keep a history and undo that.
 
 Add it to your project, where DIR is this folder:
 
@@ -65,15 +65,55 @@ Views and iterators borrow the graph, so the compiler won't let you edit it whil
 
 **Use a handle only with the graph that issued it.** Nothing ties it to one graph, so in another it may name something else. A copy of a graph takes the handles that were issued before it was made, and from then on is another graph.
 
-**If you undo by going back to a copy, drop every handle that's newer than the copy.** The copy issues those same handles again, so one that you keep would name whatever is added next. The simplest way is to keep the graph and whatever holds its handles, such as a selection, in one record, and copy and restore all of it.
+**To undo, use a history, and don't go back to a copy.** A copy issues the same handles again, so one that's newer than the copy would name whatever is added next.
+
+## Undo and redo
+A `History` takes over a graph whose values can be copied, and records its edits in named steps.
+
+```stet
+import local/stablegraph { Graph, History }
+
+fn main() {
+  var diagram = History.start(Graph<Text, Int>.new(), 100)  // It keeps up to 100 steps.
+  pump = diagram.add_node("pump")
+  diagram.close_step("Add pump")
+  _ = diagram.remove_node(pump)
+  diagram.close_step("Delete")
+
+  if diagram.undo() is some(label) { Console.print("Undid {label}") }  // Undid Delete
+  Console.print(diagram.graph.node(pump))  // pump, by the same handle
+
+  diagram.set_node_value(pump, "valve")
+  diagram.cancel_step()
+  Console.print(diagram.graph.node(pump))  // pump
+}
+```
+
+| With a `History<N, E>` | What it does |
+|-|-|
+| `History.start(graph, max_steps)`, `stop()` | Takes the graph, and gives it back with any open edits. Neither changes it or its handles. If you go on using the variable that you passed, that's a separate copy. |
+| `graph` | The graph, for every read and view. The compiler won't let you change it this way. |
+| `add_node`, `add_edge`, `remove_node`, `remove_edge`, `set_source`, `set_target`, `merge_nodes`, `split_node`, `subdivide_edge` | The same as in a graph. Each edit that isn't refused joins the open step. |
+| `set_node_value(node, value)`, `set_edge_value(edge, value)` | Replaces a value, as an edit. Use these where you'd change a plain graph's value in place. |
+| `close_step(label)` | Makes the open edits a step. That forgets all that could be redone, and the oldest step if there are now too many. With no edits, it does nothing. |
+| `undo()`, `redo()` | Takes back the latest step, or makes the last undone one again. Returns its label, or none if there's nothing to do. |
+| `cancel_step()` | Takes back the open edits for good. Whatever could be redone still can. |
+| `undo_labels()`, `redo_labels()`, `has_open_edits()` | For menus. The labels come nearest first. |
+| `compact()` | The same as in a graph, and forgets every step both ways. |
+
+While the open step has edits, `undo`, `redo` and `compact` are refused with `open_step_has_edits`.
+
+When a removal is taken back, the node or edge returns under its own handle. When an addition is taken back, its handle is refused until you redo it. Whatever you add gets a handle that was never issued before.
 
 ## Costs
 A lookup, a graph's counts, and adding, moving, subdividing or removing an edge take constant time (amortized where something is added), however many edges a node has. Removing, merging or splitting a node takes time for each edge that it removes or moves. `nodes`, `edges`, `compact` and the filters visit every slot. A view copies nothing of the graph, and keeps at most a bit for each slot. Its counts are counted on each call.
 
-A random graph of a million edges takes about half a second to build, and about 200 MB at the peak of test/scale.stet. The first `stet add` on a machine takes about 40 seconds, since it runs the package's proofs.
+A history keeps a small record for each node or edge that an edit adds, removes or gives a new value, and for each end that it moves, along with any value that went out of the graph. Recording, undoing, redoing and cancelling take time for just those (amortized), whatever the size of the graph or a node's degree. Each edit counts, so a step that sets one value 500 times keeps 500 values. A forgotten step releases them. Beside a million parallel edges, removing one and undoing that 100,000 times takes about 10 ms (test/history_scale.stet).
+
+A random graph of a million edges takes about half a second to build, and about 200 MB at the peak of test/scale.stet. The first `stet add` on a machine takes about 50 seconds, since it runs the package's proofs.
 
 ## What's proved
-- Once a handle has stopped working, no series of edits makes it work again, including those that reuse its slot or compact the graph.
+- In a plain graph, once a handle has stopped working, no series of edits makes it work again, including those that reuse its slot or compact the graph.
 - Every edge has both of its ends in the graph. It comes exactly once among its source's outgoing edges and once among its target's incoming ones, and those lists have nothing else.
 - Each edit adds, removes and moves just what the table above says, and every other handle keeps its value and its ends. An edit is refused exactly when its arguments are wrong, and then changes nothing.
 - A refusal names a handle that the call was given, and what it says of that handle is true. A view calls a stale handle unknown, and never hidden.
@@ -84,10 +124,17 @@ A random graph of a million edges takes about half a second to build, and about 
 - `nodes()` and `edges()` go in the order that their handles sort. Compacting keeps the order of every list, and a view's lists are the graph's without what it hides.
 - No call panics or runs forever, and every list comes to an end. So a program that says `must not panic` and `must terminate` can use the package.
 
+With a history:
+- Undo and cancel leave the graph exactly as it was before the step, and redo exactly as it was after: the same handles, values and ends, and every list in the same order.
+- Only undo, redo and cancel make a refused handle work again, and nothing that you add gets a handle that was issued before. A handle that's refused when you stop the history stays refused.
+- Each edit is refused in the same cases as in a plain graph, and otherwise has the effects and the order that are proved above, and joins the open step. Compacting gives the same graph and the same table. A refused call changes neither the graph nor the steps.
+- Starting, stopping and closing a step don't change the graph. Closing, undoing, redoing, cancelling and compacting keep just the steps and labels that the table says, and never more than the limit.
+- The rules above on ends, lists, counts and views still hold after every call, and no call panics or runs forever.
+
 **Where the proofs stop:**
-- They're about one graph and the calls above. Assigning a copy or a new graph to its variable can make a stale handle work again.
+- They're about one graph and the calls above. Assigning a copy or a new graph or history to its variable can make a stale handle work again.
 - A call stops the program if memory runs out, or if a graph has issued 2^63 handles of one kind, which takes centuries. For that second case, `stet needs` lists the opt-out `out_of_memory` in your program.
 - Your own code can still panic or hang inside a call, in a filter's test or a value's cleanup.
 - They're checked for the value types that this folder uses, such as Text and Int, and for filters whose answer depends only on what they're given. proved.stet has those that take several calls to state.
 
-**Only tested:** which reason a call gives when it has several, how handles and refusals print, that a filter's test runs just once for each thing that's shown, copies of a graph, and values of other types, including ones that can't be copied or have a cleanup. Most tests also run as JavaScript. The costs are only measured. No rule rests on a check at run time, apart from that limit on handles.
+**Only tested:** which reason a call gives when it has several, how handles and refusals print, that a filter's test runs just once for each thing that's shown, copies of a graph or a history, that the compiler refuses an edit through a history's `graph`, and values of other types, including ones that can't be copied or have a cleanup. Most tests also run as JavaScript. The costs are only measured, and so is the memory that a forgotten step gives back. No rule rests on a check at run time, apart from that limit on handles.
