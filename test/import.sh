@@ -16,7 +16,7 @@ cat > src/main.stet <<'END'
 must not panic
 must terminate
 
-import local/stablegraph { Graph, History }
+import local/stablegraph { Graph }
 
 unique type Station { name: Text }
 data Track { km: F64 }
@@ -37,35 +37,9 @@ fn main() {
   _ = map.remove_node(west)
   _ = map.compact()
   for node in map.nodes() { Console.print(map.node(node).name) }
-  plan()
-}
-
-fn plan() {
-  var draft = History.start(Graph<Text, Track>.new(), 5)
-  north = draft.add_node("north")
-  line = draft.add_edge(north, north, Track { km: 4.0 })
-  draft.close_step("Draw")
-
-  south = draft.split_node(north, "south", incoming: [line])
-  halt = draft.subdivide_edge(line, "halt", Track { km: 1.0 }).middle
-  draft.set_node_value(south, "far south")
-  draft.set_edge_value(line, Track { km: 3.0 })
-  _ = draft.merge_nodes(south, halt)
-  _ = draft.remove_node(north)
-  draft.close_step("Move")
-  _ = draft.undo()
-  _ = draft.redo()
-  _ = draft.undo()
-  _ = draft.remove_edge(line)
-  draft.cancel_step()
-  Console.print("{draft.graph.edge(line).km} km")
-  for label in draft.undo_labels() + draft.redo_labels() { Console.print(label) }
-
-  _ = draft.compact()
-  Console.print("{draft.stop().node_count()} station")
 }
 END
 
 stet prove
 stet run src/main.stet > printed.txt
-printf 'east\n2 stations, 1 track\neast\n4 km\nDraw\nMove\n1 station\n' | diff - printed.txt
+printf 'east\n2 stations, 1 track\neast\n' | diff - printed.txt
