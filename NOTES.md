@@ -4,8 +4,8 @@
 None.
 
 ## Rules that must always hold
-1. A handle is refused whenever its node or edge isn't in the graph, even after its slot is reused or the graph is compacted. Only undo, redo and cancel can make a refused handle work again, so in a plain graph it never does.
-2. A handle never names anything but what it was issued for, and that keeps the value that I gave it. Whatever I add gets a handle that was never issued before, even after an undo or a cancel.
+1. A handle is refused whenever its node or edge isn't in the graph, even after its slot is reused or the graph is compacted or cleared. Only undo, redo and cancel can make a refused handle work again, so in a plain graph it never does.
+2. A handle never names anything but what it was issued for, and that keeps the value that I gave it. Whatever I add gets a handle that was never issued before, even after an undo, a cancel or a clear.
 3. Every edge appears exactly once among its source's outgoing edges and once among its target's incoming ones, and nowhere else. No edge outlives either of its ends.
 4. Merging, splitting and subdividing never lose an edge, and move only the ends that I asked them to.
 5. A view that hides a node also hides its edges, and it shows everything else.
@@ -16,6 +16,8 @@ None.
 10. Undo and cancel leave the graph exactly as it was before the step, and redo exactly as it was after: the same handles, values and ends, and every list in the same order.
 11. While a graph has a history, every edit that isn't refused joins the open step, and nothing changes the graph behind the history's back. All of these rules hold with a history too.
 12. Recording, undoing, redoing and cancelling cost time and memory for what the step touched, whatever the size of the graph or the degree of a node. A forgotten step releases its values.
+13. After clearing, the graph has no nodes and no edges, and holds no more memory than a new one. Until I remove something, it lists what I add in the order that I add it.
+14. With a history, clearing can be undone, redone and cancelled like any other edit.
 
 ## Other rules
 - `nodes()` and `edges()` go in the order that their handles sort. That's the order of adding until a removal frees a slot, which the next addition reuses. Compacting keeps the order, and that of each node's edges.
@@ -25,12 +27,12 @@ None.
 - A split doesn't join the two nodes. It may list an edge twice, or list none, but is refused if an edge isn't at that side of the node.
 - A view refuses what it hides as `hidden_node` or `hidden_edge`, and a stale handle as `unknown_node` or `unknown_edge`. Hiding something twice is fine, but hiding by a stale handle is refused.
 - A filter's test runs when the view is made, once for each thing that's still shown.
-- A handle prints as `node 7` or `edge 7`. A graph never uses a number twice for the same kind of handle, so compacting changes it.
-- Removing a node drops its edges' values. With a history, the step keeps them until it's forgotten.
+- A handle prints as `node 7` or `edge 7`. A graph never uses a number twice for the same kind of handle, so compacting changes it, and the numbers don't start again after clearing.
+- Removing a node drops its edges' values, and clearing drops every value. With a history, the step keeps them until it's forgotten.
 - A refused call drops the value that it was given.
 - Compacting doesn't look inside values, so a handle that's kept in one has to be translated too.
 - A graph that has used all 2^63 numbers for one kind of handle stops the program, as if memory had run out.
-- An edit that changes nothing, such as setting a value or an end to what it is already, still joins the open step.
+- An edit that changes nothing, such as setting a value or an end to what it is already, or clearing an empty graph, still joins the open step.
 - While the open step has edits, undo and redo are refused even if they'd have nothing to do.
 - A label can be any text, including an empty one or one that another step has.
 - A copy of a history is another graph, with its own copy of the steps.
