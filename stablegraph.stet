@@ -204,6 +204,26 @@ pub fn Graph.remove_node(edit self, node: Node) -> N fails Refused {
   @node_arena.remove(node.id)
 }
 
+// Drops every node and edge, and gives back their memory. Their handles stay refused, which they
+// wouldn't if the graph were replaced by a new one.
+pub fn Graph.clear(edit self) {
+  claim @is_cleared(old self)
+
+  _ = @take_contents()
+}
+
+// Clears the graph, and returns it as it was.
+fn Graph.take_contents(edit self) -> Graph<N, E> {
+  claim identical(result, old self) and @is_cleared(old self)
+
+  Graph {
+    node_arena: @node_arena.take_all(),
+    edge_arena: @edge_arena.take_all(),
+    by_source: replace(edit @by_source, Chains.new()),
+    by_target: replace(edit @by_target, Chains.new()),
+  }
+}
+
 fn Graph.check_node(self, node: Node) fails Refused {
   if not @has_node(node) { fail :unknown_node(node) }
 }

@@ -63,6 +63,20 @@ pub spec fn Graph.revives_nothing(self, before: Graph<N, E>) -> Bool {
     }
 }
 
+// Whether no node, edge or slot is left, and each handle that worked is refused for good.
+pub spec fn Graph.is_cleared(self, before: Graph<N, E>) -> Bool {
+  @node_count() == 0
+    and @edge_count() == 0
+    and @node_arena.slot_count() == 0
+    and @edge_arena.slot_count() == 0
+    and (every node: Node {
+      not @has_node(node) and if before.has_node(node) { @has_retired_node(node) }
+    })
+    and every edge: Edge {
+      not @has_edge(edge) and if before.has_edge(edge) { @has_retired_edge(edge) }
+    }
+}
+
 // Whether a handle names the same value as it did, or is still refused.
 pub spec fn Graph.keeps_node(self, before: Graph<N, E>, node: Node) -> Bool {
   identical(@node_value(node), before.node_value(node))

@@ -153,6 +153,16 @@ pub fn Arena.exchange(edit self, id: Id, take value: T) -> T {
   replace(edit entry.value, value)
 }
 
+// Hands over every value and slot, and is left as a new arena, except that it still never issues an
+// id twice.
+pub fn Arena.take_all(edit self) -> Arena<T> {
+  claim identical(result, old self)
+  claim @slot_count() == 0 and @next_stamp == old @next_stamp
+
+  emptied = Arena<T> { slots: [], vacant: [], next_stamp: @next_stamp }
+  replace(edit self, emptied)
+}
+
 pub spec fn Arena.is_unchanged_apart_from(self, before: Arena<T>, changed: Size) -> Bool {
   every slot: Size {
     slot == changed or identical(@slots.get(slot), before.slots.get(slot))

@@ -74,4 +74,9 @@ fn main() {
   timer.report("compact and translate")
 
   check_lists(graph)
+  timer.report("walk what's left")
+
+  graph.clear()
+  check_count(graph.nodes().count() + graph.edges().count(), 0)
+  timer.report("clear")
 }

@@ -120,6 +120,20 @@ test "each value is cleaned up once, and only when nothing holds it any more" {
   expect released() == [1, 2, 3, 4, 5, 6, 7]
 }
 
+test "clearing cleans up each value at once, and never again" {
+  var graph = Graph<Lease, Lease>.new()
+  [east, west] = [1, 2].map(number => graph.add_node(Lease { number })) else never
+  _ = graph.add_edge(east, west, Lease { number: 3 })
+  _ = graph.add_edge(west, west, Lease { number: 4 })
+
+  graph.clear()
+  expect released() == [1, 2, 3, 4]
+
+  _ = graph.add_node(Lease { number: 5 })
+  _ = take graph
+  expect released() == [1, 2, 3, 4, 5]
+}
+
 test "a handle that's kept in a value works again once its removal is undone" {
   var history = History.start(Graph<Note?, F64>.new(), 10)
   pump = history.add_node(none)
