@@ -17,6 +17,8 @@ type Change<N: Owned, E: Owned> =
   | set_edge_value(Edge, E)
   | move_source(Edge, Place)
   | move_target(Edge, Place)
+  | restore_contents(Box<Graph<N, E>>)  // The box keeps every other change small.
+  | clear
 
 // Makes the changes from the last to the first, and returns those that would take that back.
 fn Graph.apply_all(
@@ -66,6 +68,8 @@ fn Graph.apply(edit self, take change: Change<N, E>) -> Change<N, E> {
       proof chains.place_is_there(@by_target, edge.id.slot, place)
       :move_target(edge, @by_target.relocate(edge.id.slot, place))
     }
+    :restore_contents(contents) => @put_contents_back(take contents.value)
+    :clear => :restore_contents(Box.of(@take_contents()))
   }
 }
 
@@ -105,4 +109,17 @@ fn Graph.take_edge_out(edit self, edge: Edge) -> Change<N, E> {
   proof chains.layout_after_drop(old @by_target, @by_target, edge.id.slot)
   proof removed_edge_goes_back(old self, self, edge, value)
   :restore_edge(edge, value, source, target)
+}
+
+// Refills an empty graph with what `take_contents` returned.
+fn Graph.put_contents_back(edit self, take contents: Graph<N, E>) -> Change<N, E> {
+  require contents.node_arena.next_stamp <= @node_arena.next_stamp
+  require contents.edge_arena.next_stamp <= @edge_arena.next_stamp
+
+  Graph { node_arena, edge_arena, by_source, by_target } = take contents
+  @node_arena.restore_all(node_arena)
+  @edge_arena.restore_all(edge_arena)
+  @by_source = by_source
+  @by_target = by_target
+  :clear
 }

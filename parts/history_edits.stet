@@ -147,6 +147,13 @@ pub fn History.set_target(edit self, edge: Edge, target: Node) fails Refused {
   @open.push(:move_target(edge, place))
 }
 
+// The step takes the old contents as they are, so nothing is copied.
+pub fn History.clear(edit self) {
+  claim @graph.is_cleared(old @graph)
+
+  @open.push(:restore_contents(Box.of(@graph.take_contents())))
+}
+
 // The other edits are made of those above, once nothing is left that could refuse them partway.
 
 pub fn History.remove_node(edit self, node: Node) -> N fails Refused {

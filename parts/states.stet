@@ -21,6 +21,9 @@ pub spec fn Graph.state(self) -> State<N, E> {
   }
 }
 
+// The state of a new graph.
+pub spec fn State.empty() -> State<N, E> { Graph<N, E>.new().state() }
+
 // Graphs with the same state have the same handles, values and ends, and the same lists.
 pub proof fn reads_alike<N: Owned, E: Owned>(a: Graph<N, E>, b: Graph<N, E>) {
   require identical(a.state(), b.state())
@@ -62,6 +65,8 @@ spec fn State.allows(self, change: Change<N, E>) -> Bool {
       @edges.has(edge.id) and @has_place(@sources.without(edge.id.slot), place)
     :move_target(edge, place) =>
       @edges.has(edge.id) and @has_place(@targets.without(edge.id.slot), place)
+    :restore_contents(_) => identical(self, State.empty())
+    :clear => true
   }
 }
 
@@ -97,6 +102,8 @@ spec fn State.after(self, change: Change<N, E>) -> State<N, E> {
       ..self,
       targets: @targets.without(edge.id.slot).with_member(edge.id.slot, place),
     }
+    :restore_contents(contents) => contents.value.state()
+    :clear => State.empty()
   }
 }
 
@@ -114,6 +121,7 @@ spec fn Graph.has_issued(self, change: Change<N, E>) -> Bool {
   match change {
     :restore_node(node, _) => @has_issued_node(node)
     :restore_edge(edge, _, _, _) => @has_issued_edge(edge)
+    :restore_contents(contents) => @remembers_issued(contents.value)
     else => true
   }
 }

@@ -37,6 +37,7 @@ fn main() {
   _ = draft.redo()
   _ = draft.undo()
   _ = draft.remove_edge(line)
+  draft.clear()
   draft.cancel_step()
   Console.print("{draft.graph.edge(line).km} km")
   for label in draft.undo_labels() + draft.redo_labels() { Console.print(label) }

@@ -163,6 +163,16 @@ pub fn Arena.take_all(edit self) -> Arena<T> {
   replace(edit self, emptied)
 }
 
+// Goes back to what `take_all` handed over, without forgetting the ids that were issued since.
+pub fn Arena.restore_all(edit self, take earlier: Arena<T>) {
+  require earlier.next_stamp <= @next_stamp
+  claim identical(self, Arena { ..earlier, next_stamp: old @next_stamp })
+
+  Arena { slots, vacant, .. } = take earlier
+  @slots = slots
+  @vacant = vacant
+}
+
 pub spec fn Arena.is_unchanged_apart_from(self, before: Arena<T>, changed: Size) -> Bool {
   every slot: Size {
     slot == changed or identical(@slots.get(slot), before.slots.get(slot))

@@ -32,4 +32,5 @@ refuse 'history.graph.node(node).add("b")'
 refuse 'history.graph.edge(edge) += 1'
 refuse '_ = history.graph.remove_edge(edge)'
 refuse '_ = history.graph.compact()'
+refuse 'history.graph.clear()'
 refuse 'history.graph = Graph.new()'

@@ -50,6 +50,15 @@ fn main() {
     }
   })
 
+  timed("clear, undo and redo 100,000 times", () => {
+    for _ in 0..cut_count {
+      history.clear()
+      close_and_undo(edit history, "Clear")
+      if history.redo() != "Clear" { fail Outcome.nothing_to_redo }
+      _ = history.undo()
+    }
+  })
+
   timed("remove the hub, and undo", () => {
     _ = history.remove_node(a)
     close_and_undo(edit history, "Delete")

@@ -37,9 +37,12 @@ fn main() {
   _ = map.remove_node(west)
   _ = map.compact()
   for node in map.nodes() { Console.print(map.node(node).name) }
+
+  map.clear()
+  Console.print("{map.node_count()} stations")
 }
 END
 
 stet prove
 stet run src/main.stet > printed.txt
-printf 'east\n2 stations, 1 track\neast\n' | diff - printed.txt
+printf 'east\n2 stations, 1 track\neast\n0 stations\n' | diff - printed.txt
