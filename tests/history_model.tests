@@ -8,7 +8,7 @@ import ./model { PlainEdge, Step, Trial }
 type Action = make(Step) | close | cancel | undo | redo | restart
 type Limit = Int where 0 <= it <= 6
 
-data Picture { nodes: Map<Node, Int> = Map(), edges: Map<Edge, PlainEdge> = Map() }
+data Picture { nodes: Map<Node, Int>, edges: Map<Edge, PlainEdge>, has_removed: Bool }
 data PlainStep { label: Text, before: Picture, after: Picture }
 
 data Session {
@@ -28,11 +28,14 @@ fn Session.new(limit: Limit) -> Session {
   Session { limit, history: History.start(Graph.new(), limit) }
 }
 
-fn Session.picture(self) -> Picture { Picture { nodes: @trial.nodes, edges: @trial.edges } }
+fn Session.picture(self) -> Picture {
+  Picture { nodes: @trial.nodes, edges: @trial.edges, has_removed: @trial.has_removed }
+}
 
 fn Session.go_to(edit self, picture: Picture) {
   @trial.nodes = picture.nodes
   @trial.edges = picture.edges
+  @trial.has_removed = picture.has_removed
 }
 
 fn Session.act(edit self, action: Action) {
@@ -168,6 +171,7 @@ fn Session.try_edit(edit self, step: Step) -> Bool? {
         () => history.subdivide_edge(edge, value, value + 1),
       )
     }
+    :clear => agree(() => plain.clear(), () => history.clear())
     :compact => panic("compacting isn't an edit")
   }
 }

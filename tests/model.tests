@@ -10,6 +10,8 @@ pub data Trial {
   graph: Graph<Int, Int> = Graph.new(),
   nodes: Map<Node, Int> = Map(),
   edges: Map<Edge, PlainEdge> = Map(),
+  // Until something is removed from a new or cleared graph, the Maps are in the order of adding.
+  has_removed: Bool = false,
   // Every handle that was ever issued, including those that must now be refused.
   issued_nodes: List<Node> = [],
   issued_edges: List<Edge> = [],
@@ -33,6 +35,7 @@ pub type Step =
   | split(Pick, List<Pick>, List<Pick>)
   | subdivide(Pick)
   | compact
+  | clear
 
 pub fn Trial.apply(edit self, step: Step) {
   match step {
@@ -50,6 +53,7 @@ pub fn Trial.apply(edit self, step: Step) {
     }
     :subdivide(edge) => @subdivide(@edge(edge) else return)
     :compact => @compact()
+    :clear => @clear()
   }
 }
 
@@ -68,6 +72,7 @@ pub fn random_step(edit rng: random.Rng) -> Step {
     11 | 12 => :split(first, random_picks(edit rng), random_picks(edit rng))
     13 => :subdivide(first)
     14 => :compact
+    15 if first < 64 => :clear  // This is rare, so that a graph still has time to grow.
     else => :add_edge(first, second)
   }
 }
@@ -133,6 +138,7 @@ fn Trial.remove_node(edit self, node: Node) {
   }
 
   expect @graph.remove_node(node) == value
+  @has_removed = true
   @edges.retain((_, plain) => plain.source != node and plain.target != node)
 }
 
@@ -143,6 +149,7 @@ fn Trial.remove_edge(edit self, edge: Edge) {
   }
 
   expect @graph.remove_edge(edge) == plain.value
+  @has_removed = true
 }
 
 fn Trial.change_values(edit self, node: Node, edge: Edge) {
@@ -199,6 +206,7 @@ fn Trial.merge(edit self, kept: Node, absorbed: Node) {
     expect @graph.merge_nodes(kept, absorbed) fails :merge_with_itself(kept)
   } else {
     expect @graph.merge_nodes(kept, absorbed) == @nodes.swap_remove(absorbed)
+    @has_removed = true
     for arrow in @outgoing(absorbed) { @attach_source(arrow.edge, kept) }
     for arrow in @incoming(absorbed) { @attach_target(arrow.edge, kept) }
   }
@@ -270,6 +278,11 @@ fn Trial.compact(edit self) {
   }
 }
 
+fn Trial.clear(edit self) {
+  @graph.clear()
+  (@nodes, @edges, @has_removed) = (Map(), Map(), false)
+}
+
 pub fn Trial.arrows(self) -> List<Arrow> {
   @edges.map((edge, plain) => Arrow { edge, source: plain.source, target: plain.target })
 }
@@ -287,6 +300,9 @@ pub fn Trial.expect_agreement(self) {
   expect @graph.node_count() == @nodes.size and @graph.edge_count() == @edges.size
   expect @graph.nodes().list() == @nodes.keys().sorted()
   expect @graph.edges().list() == @arrows().sorted_by(arrow => arrow.edge)
+  if not @has_removed {
+    expect @graph.nodes().list() == @nodes.keys() and @graph.edges().list() == @arrows()
+  }
 
   for node in @issued_nodes {
     expect @graph.has_node(node) == @nodes.has(node)
