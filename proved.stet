@@ -57,6 +57,7 @@ pub type Change =
   | split(Node, Text, List<Edge>, List<Edge>)
   | subdivide(Edge, Text, Text)
   | compact
+  | clear
 
 // If any change makes a handle stop working, no series of changes makes it work again.
 pub fn change_and_go_on(edit graph: Sample, first: Change, later: [Change]) -> ProofOnly<Bool> {
@@ -107,6 +108,7 @@ fn try_change(edit graph: Sample, change: Change) {
         _ = graph.split_node(node, value, outgoing, incoming)
       :subdivide(edge, middle, half) => _ = graph.subdivide_edge(edge, middle, half)
       :compact => _ = graph.compact()
+      :clear => graph.clear()
     }
   } catch _ {}  // A refused change counts too.
 }
@@ -357,6 +359,7 @@ fn try_action(edit history: SampleHistory, action: Action) {
         _ = history.split_node(node, value, outgoing, incoming)
       :make(:subdivide(edge, middle, half)) => _ = history.subdivide_edge(edge, middle, half)
       :make(:compact) => _ = history.compact()
+      :make(:clear) => history.clear()
       :close(label) => history.close_step(label)
       :cancel => history.cancel_step()
       :undo => _ = history.undo()

@@ -38,6 +38,7 @@ pub type Graph<N: Owned, E: Owned> {
 pub fn Graph.new() -> Graph<N, E> {
   claim result.node_count() == 0 and result.edge_count() == 0
   claim every node: Node { not result.has_node(node) }
+  claim identical(result.state(), State.empty())
 
   Graph {
     node_arena: Arena.new(),
@@ -207,7 +208,7 @@ pub fn Graph.remove_node(edit self, node: Node) -> N fails Refused {
 // Drops every node and edge, and gives back their memory. Their handles stay refused, which they
 // wouldn't if the graph were replaced by a new one.
 pub fn Graph.clear(edit self) {
-  claim @is_cleared(old self)
+  claim @is_cleared(old self) and identical(@state(), State.empty())
 
   _ = @take_contents()
 }
@@ -215,6 +216,7 @@ pub fn Graph.clear(edit self) {
 // Clears the graph, and returns it as it was.
 fn Graph.take_contents(edit self) -> Graph<N, E> {
   claim identical(result, old self) and @is_cleared(old self)
+  claim identical(@state(), State.empty()) and @remembers_issued(old self)
 
   Graph {
     node_arena: @node_arena.take_all(),

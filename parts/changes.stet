@@ -68,7 +68,10 @@ fn Graph.apply(edit self, take change: Change<N, E>) -> Change<N, E> {
       proof chains.place_is_there(@by_target, edge.id.slot, place)
       :move_target(edge, @by_target.relocate(edge.id.slot, place))
     }
-    :restore_contents(contents) => @put_contents_back(take contents.value)
+    :restore_contents(contents) => {
+      @put_contents_back(take contents.value)
+      :clear
+    }
     :clear => :restore_contents(Box.of(@take_contents()))
   }
 }
@@ -112,14 +115,13 @@ fn Graph.take_edge_out(edit self, edge: Edge) -> Change<N, E> {
 }
 
 // Refills an empty graph with what `take_contents` returned.
-fn Graph.put_contents_back(edit self, take contents: Graph<N, E>) -> Change<N, E> {
-  require contents.node_arena.next_stamp <= @node_arena.next_stamp
-  require contents.edge_arena.next_stamp <= @edge_arena.next_stamp
+fn Graph.put_contents_back(edit self, take contents: Graph<N, E>) {
+  proved require @remembers_issued(contents)
+  claim identical(@state(), contents.state()) and @remembers_issued(old self)
 
   Graph { node_arena, edge_arena, by_source, by_target } = take contents
   @node_arena.restore_all(node_arena)
   @edge_arena.restore_all(edge_arena)
   @by_source = by_source
   @by_target = by_target
-  :clear
 }

@@ -149,7 +149,7 @@ pub fn History.set_target(edit self, edge: Edge, target: Node) fails Refused {
 
 // The step takes the old contents as they are, so nothing is copied.
 pub fn History.clear(edit self) {
-  claim @graph.is_cleared(old @graph)
+  claim @graph.is_cleared(old @graph) and identical(@graph.state(), State.empty())
 
   @open.push(:restore_contents(Box.of(@graph.take_contents())))
 }

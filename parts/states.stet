@@ -21,8 +21,16 @@ pub spec fn Graph.state(self) -> State<N, E> {
   }
 }
 
-// The state of a new graph.
-pub spec fn State.empty() -> State<N, E> { Graph<N, E>.new().state() }
+// The state of a new graph. If this called `Graph.new`, which is ordinary code, a program that says
+// `must not panic` couldn't prove the package's guards.
+pub spec fn State.empty() -> State<N, E> {
+  State {
+    nodes: Stock.empty(),
+    edges: Stock.empty(),
+    sources: Layout.empty(),
+    targets: Layout.empty(),
+  }
+}
 
 // Graphs with the same state have the same handles, values and ends, and the same lists.
 pub proof fn reads_alike<N: Owned, E: Owned>(a: Graph<N, E>, b: Graph<N, E>) {

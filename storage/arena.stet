@@ -26,6 +26,7 @@ pub type Arena<T: Owned> {
 pub fn Arena.new() -> Arena<T> {
   claim result.size() == 0
   claim every slot: Size { result.id_at(slot) is none }
+  claim identical(result.stock(), Stock.empty())
 
   Arena { slots: [], vacant: [], next_stamp: 0 }
 }
@@ -158,6 +159,7 @@ pub fn Arena.exchange(edit self, id: Id, take value: T) -> T {
 pub fn Arena.take_all(edit self) -> Arena<T> {
   claim identical(result, old self)
   claim @slot_count() == 0 and @next_stamp == old @next_stamp
+  claim identical(@stock(), Stock.empty())
 
   emptied = Arena<T> { slots: [], vacant: [], next_stamp: @next_stamp }
   replace(edit self, emptied)
@@ -167,6 +169,7 @@ pub fn Arena.take_all(edit self) -> Arena<T> {
 pub fn Arena.restore_all(edit self, take earlier: Arena<T>) {
   require earlier.next_stamp <= @next_stamp
   claim identical(self, Arena { ..earlier, next_stamp: old @next_stamp })
+  claim identical(@stock(), earlier.stock())
 
   Arena { slots, vacant, .. } = take earlier
   @slots = slots
@@ -204,6 +207,10 @@ pub spec fn Arena.stock(self) -> Stock<T> {
 }
 
 spec fn Arena.entry_at(self, slot: Int) -> Entry<T>? { try @slots.get(slot) }
+
+pub spec fn Stock.empty() -> Stock<T> {
+  Stock { entries: range_list(0, slot_limit()).map(_ => none), free: range_list(0, slot_limit()) }
+}
 
 pub spec fn Stock.id_at(self, slot: Size) -> Id? {
   Id { slot, stamp: (try (try @entries.get(slot))).stamp }

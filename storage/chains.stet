@@ -50,6 +50,7 @@ pub type Chains { chains: List<Chain>, links: List<Link?> }
 
 pub fn Chains.new() -> Chains {
   claim every member: Size { result.chain_of(member) is none }
+  claim result.layout() == Layout.empty()
 
   Chains { chains: [], links: [] }
 }

@@ -16,6 +16,8 @@ pub spec fn Chains.layout(self) -> Layout {
   Layout { lists: range_list(0, slot_limit()).map(chain => @chains.get(chain)?.members else []) }
 }
 
+pub spec fn Layout.empty() -> Layout { Layout { lists: range_list(0, slot_limit()).map(_ => []) } }
+
 pub spec fn Layout.members(self, chain: Size) -> [Size] { @lists.get(chain) else [] }
 
 pub spec fn Layout.has_place(self, place: Place) -> Bool {
