@@ -93,6 +93,10 @@ fn try_change(edit graph: Sample, change: Change) {
     if (old graph).has_edge(edge) { graph.has_edge(edge) or graph.has_retired_edge(edge) }
   }
 
+  claim if (old graph).has_no_gaps() and not removes(change) {
+    graph.has_no_gaps() and (change is :compact or adds_last(old graph, graph))
+  }
+
   {
     match change {
       :add_node(value) => _ = graph.add_node(value)
@@ -111,6 +115,47 @@ fn try_change(edit graph: Sample, change: Change) {
       :clear => graph.clear()
     }
   } catch _ {}  // A refused change counts too.
+}
+
+// After a clear, and until something is removed, whatever is added sorts after all that's there.
+// `list_graph` shows that it's then listed last, and no edit reorders the rest.
+pub fn clear_and_add(edit graph: Sample, earlier: [Change], last: Change) -> ProofOnly<Bool> {
+  proved require every change in earlier { not removes(change) }
+  proved require not removes(last) and last is not :compact
+  claim result
+
+  graph.clear()
+  for change in earlier {
+    invariant graph.has_no_gaps()
+
+    try_change(edit graph, change)
+  }
+
+  spec before = graph
+  try_change(edit graph, last)
+  proof_only(adds_last(before, graph))
+}
+
+spec fn removes(change: Change) -> Bool {
+  change is :remove_node(_) | :remove_edge(_) | :merge(_, _)
+}
+
+// Whether each handle that's new sorts after each that worked before.
+spec fn adds_last(before: Sample, after: Sample) -> Bool {
+  (every added: Node {
+    every other: Node {
+      if after.has_node(added) and not before.has_node(added) and before.has_node(other) {
+        other < added
+      }
+    }
+  })
+    and every added: Edge {
+      every other: Edge {
+        if after.has_edge(added) and not before.has_edge(added) and before.has_edge(other) {
+          other < added
+        }
+      }
+    }
 }
 
 // An edge comes exactly once among its source's outgoing edges, and its target's incoming ones.
@@ -304,6 +349,33 @@ pub fn undo_and_redo(
   )
 }
 
+// As in `clear_and_add`, what's added to a cleared history goes last until something is removed.
+pub fn clear_history_and_add(
+  edit history: SampleHistory,
+  earlier: [Action],
+  last: Change,
+) -> ProofOnly<Bool> {
+  proved require every action in earlier { takes_nothing_out(action) }
+  proved require not removes(last) and last is not :compact
+  claim result
+
+  history.clear()
+  for action in earlier {
+    invariant history.graph.has_no_gaps()
+
+    try_action(edit history, action)
+  }
+
+  spec before = history.graph
+  try_action(edit history, :make(last))
+  proof_only(adds_last(before, history.graph))
+}
+
+// Undo, redo and cancel can each remove something.
+spec fn takes_nothing_out(action: Action) -> Bool {
+  action is :close(_) or (action is :make(change) and not removes(change))
+}
+
 // Once a handle has worked, no addition gets it, whatever was edited, undone or cancelled since.
 pub fn act_and_add(edit history: SampleHistory, actions: [Action], value: Text) -> ProofOnly<Bool> {
   claim succeeds and result
@@ -343,6 +415,11 @@ fn try_action(edit history: SampleHistory, action: Action) {
 
   // Only undo, redo and cancel can make a refused handle work again.
   claim action is :undo | :redo | :cancel or history.graph.revives_nothing(old history.graph)
+
+  claim if (old history.graph).has_no_gaps() and takes_nothing_out(action) {
+    history.graph.has_no_gaps()
+      and (action is :make(:compact) or adds_last(old history.graph, history.graph))
+  }
 
   {
     match action {

@@ -34,6 +34,10 @@ pub type Graph<N: Owned, E: Owned> {
   claim chains_every_edge(@by_target, @node_arena, @edge_arena)
   // Once a handle has stopped working, nothing makes it work again.
   claim every pub method except [node, edge] { @revives_nothing(old self) }
+  // Only a removal leaves a gap.
+  claim every pub method except [node, edge, remove_node, remove_edge, merge_nodes] {
+    if (old self).has_no_gaps() { @has_no_gaps() }
+  }
 
 pub fn Graph.new() -> Graph<N, E> {
   claim result.node_count() == 0 and result.edge_count() == 0

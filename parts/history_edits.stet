@@ -8,6 +8,7 @@ pub fn History.add_node(edit self, take value: N) -> Node {
   claim every node: Node { @graph.keeps_lists(old @graph, node) }
 
   node = @graph.add_node(value)
+  prove @graph.state().goes_to(:remove_node(node), (old @graph).state())
   @open.push(:remove_node(node))
   node
 }

@@ -42,6 +42,9 @@ pub spec fn Graph.edges_to(self, node: Node) -> List<Edge> {
 pub spec fn Graph.has_retired_node(self, node: Node) -> Bool { @node_arena.has_retired(node.id) }
 pub spec fn Graph.has_retired_edge(self, edge: Edge) -> Bool { @edge_arena.has_retired(edge.id) }
 
+// Whether no slot is waiting to be reused, so that whatever is added next is listed last.
+pub spec fn Graph.has_no_gaps(self) -> Bool { @node_arena.is_full() and @edge_arena.is_full() }
+
 // Whether a refusal calls one of the given handles unknown, and is right about that.
 
 pub spec fn Graph.blames_stale_node(self, reason: Refused, given: [Node]) -> Bool {

@@ -94,6 +94,7 @@ pub fn Arena.add(edit self, take value: T) -> Id {
   claim @size() == (old self).size() + 1
   claim @is_unchanged_apart_from(old self, result.slot)
   claim @stock().adds((old self).stock(), result, value)
+  claim if (old self).is_full() { @is_full() }
 
   stamp = @next_stamp
   @next_stamp = stamp_after(stamp, 1)
@@ -181,6 +182,9 @@ pub spec fn Arena.is_unchanged_apart_from(self, before: Arena<T>, changed: Size)
     slot == changed or identical(@slots.get(slot), before.slots.get(slot))
   }
 }
+
+// Whether every slot is in use, so that the next value gets a new one, after all the others.
+pub spec fn Arena.is_full(self) -> Bool { @vacant.size == 0 }
 
 // Whether an id names nothing, and is too old to be issued from now on.
 pub spec fn Arena.has_retired(self, id: Id) -> Bool { id.stamp < @next_stamp and not @has(id) }
