@@ -43,6 +43,7 @@ A call that's given a stale handle fails with a `Refused`, and changes nothing. 
 | `split_node(node, value, outgoing: edges, incoming: edges)` | Returns a new node that takes over those edges from `node`. A loop's two ends move separately. |
 | `subdivide_edge(edge, node_value, edge_value)` | Ends the edge at a new `middle` node, and adds a `second_half` from there to the old target. |
 | `compact()` | Frees the slots of what was removed, and replaces **every** handle. The result's `node(old)` and `edge(old)` give the new one, or none if the old one was stale. |
+| `clear()` | Drops every node and edge, and gives back their memory. Until you remove something, what you add next is listed in the order that you add it. The old handles stay refused, which they wouldn't if you assigned `Graph.new()`. |
 
 | To read a graph or a view | What it gives |
 |-|-|
@@ -93,7 +94,7 @@ fn main() {
 |-|-|
 | `History.start(graph, max_steps)`, `stop()` | Takes the graph, and gives it back with any open edits. Neither changes it or its handles. If you go on using the variable that you passed, that's a separate copy. |
 | `graph` | The graph, for every read and view. The compiler won't let you change it this way. |
-| `add_node`, `add_edge`, `remove_node`, `remove_edge`, `set_source`, `set_target`, `merge_nodes`, `split_node`, `subdivide_edge` | The same as in a graph. Each edit that isn't refused joins the open step. |
+| `add_node`, `add_edge`, `remove_node`, `remove_edge`, `set_source`, `set_target`, `merge_nodes`, `split_node`, `subdivide_edge`, `clear` | The same as in a graph. Each edit that isn't refused joins the open step. |
 | `set_node_value(node, value)`, `set_edge_value(edge, value)` | Replaces a value, as an edit. Use these where you'd change a plain graph's value in place. |
 | `close_step(label)` | Makes the open edits a step. That forgets all that could be redone, and the oldest step if there are now too many. With no edits, it does nothing. |
 | `undo()`, `redo()` | Takes back the latest step, or makes the last undone one again. Returns its label, or none if there's nothing to do. |
@@ -106,14 +107,14 @@ While the open step has edits, `undo`, `redo` and `compact` are refused with `op
 When a removal is taken back, the node or edge returns under its own handle. When an addition is taken back, its handle is refused until you redo it. Whatever you add gets a handle that was never issued before.
 
 ## Costs
-A lookup, a graph's counts, and adding, moving, subdividing or removing an edge take constant time (amortized where something is added), however many edges a node has. Removing, merging or splitting a node takes time for each edge that it removes or moves. `nodes`, `edges`, `compact` and the filters visit every slot. A view copies nothing of the graph, and keeps at most a bit for each slot. Its counts are counted on each call.
+A lookup, a graph's counts, and adding, moving, subdividing or removing an edge take constant time (amortized where something is added), however many edges a node has. Removing, merging or splitting a node takes time for each edge that it removes or moves. `nodes`, `edges`, `compact`, `clear` and the filters visit every slot. A view copies nothing of the graph, and keeps at most a bit for each slot. Its counts are counted on each call.
 
-A history keeps a small record for each node or edge that an edit adds, removes or gives a new value, and for each end that it moves, along with any value that went out of the graph. Recording, undoing, redoing and cancelling take time for just those (amortized), whatever the size of the graph or a node's degree. Each edit counts, so a step that sets one value 500 times keeps 500 values. A forgotten step releases them. Beside a million parallel edges, removing one and undoing that 100,000 times takes about 10 ms (test/history_scale.stet).
+A history keeps a small record for each node or edge that an edit adds, removes or gives a new value, and for each end that it moves, along with any value that went out of the graph. Recording, undoing, redoing and cancelling take time for just those (amortized), whatever the size of the graph or a node's degree. Each edit counts, so a step that sets one value 500 times keeps 500 values. A `clear` moves the graph's contents into the step without copying them, and their memory stays there until the step is forgotten or undone. A forgotten step releases what it kept. Beside a million parallel edges, removing one and undoing that 100,000 times takes about 10 ms (test/history_scale.stet).
 
 A random graph of a million edges takes about half a second to build, and about 200 MB at the peak of test/scale.stet. The first `stet add` on a machine takes about 50 seconds, since it runs the package's proofs.
 
 ## What's proved
-- In a plain graph, once a handle has stopped working, no series of edits makes it work again, including those that reuse its slot or compact the graph.
+- In a plain graph, once a handle has stopped working, no series of edits makes it work again, including those that reuse its slot, or compact or clear the graph.
 - Every edge has both of its ends in the graph. It comes exactly once among its source's outgoing edges and once among its target's incoming ones, and those lists have nothing else.
 - Each edit adds, removes and moves just what the table above says, and every other handle keeps its value and its ends. An edit is refused exactly when its arguments are wrong, and then changes nothing.
 - A refusal names a handle that the call was given, and what it says of that handle is true. A view calls a stale handle unknown, and never hidden.
@@ -122,12 +123,14 @@ A random graph of a million edges takes about half a second to build, and about 
 - Every count and degree, of a graph or a view, is the length of the matching list.
 - A node's edges stay in the order that they were attached. A new or moved end goes last: in its old order for a merge, and in the order given for a split. No edit reorders the others.
 - `nodes()` and `edges()` go in the order that their handles sort. Compacting keeps the order of every list, and a view's lists are the graph's without what it hides.
+- `clear` is never refused, and leaves no node, edge or slot. From then until you remove something or merge two nodes, each node or edge that you add is listed last.
 - No call panics or runs forever, and every list comes to an end. So a program that says `must not panic` and `must terminate` can use the package.
 
 With a history:
 - Undo and cancel leave the graph exactly as it was before the step, and redo exactly as it was after: the same handles, values and ends, and every list in the same order.
 - Only undo, redo and cancel make a refused handle work again, and nothing that you add gets a handle that was issued before. A handle that's refused when you stop the history stays refused.
 - Each edit is refused in the same cases as in a plain graph, and otherwise has the effects and the order that are proved above, and joins the open step. Compacting gives the same graph and the same table. A refused call changes neither the graph nor the steps.
+- `clear` is such an edit, so it's undone, redone and cancelled exactly. That what you add after it is listed last is proved up to the next undo, redo or cancel, and tested beyond that.
 - Starting, stopping and closing a step don't change the graph. Closing, undoing, redoing, cancelling and compacting keep just the steps and labels that the table says, and never more than the limit.
 - The rules above on ends, lists, counts and views still hold after every call, and no call panics or runs forever.
 
@@ -137,4 +140,4 @@ With a history:
 - Your own code can still panic or hang inside a call, in a filter's test or a value's cleanup.
 - They're checked for the value types that this folder uses, such as Text and Int, and for filters whose answer depends only on what they're given. proved.stet has those that take several calls to state.
 
-**Only tested:** which reason a call gives when it has several, how handles and refusals print, that a filter's test runs just once for each thing that's shown, copies of a graph or a history, that the compiler refuses an edit through a history's `graph`, and values of other types, including ones that can't be copied or have a cleanup. Most tests also run as JavaScript. The costs are only measured, and so is the memory that a forgotten step gives back. No rule rests on a check at run time, apart from that limit on handles.
+**Only tested:** which reason a call gives when it has several, how handles and refusals print, that a filter's test runs just once for each thing that's shown, copies of a graph or a history, that the compiler refuses an edit through a history's `graph`, and values of other types, including ones that can't be copied or have a cleanup. Most tests also run as JavaScript. The costs are only measured, and so is the memory that `clear` or a forgotten step gives back (test/clear_memory.stet checks the first). No rule rests on a check at run time, apart from that limit on handles.
