@@ -126,6 +126,7 @@ pub fn clear_and_add(edit graph: Sample, earlier: [Change], last: Change) -> Pro
 
   graph.clear()
   for change in earlier {
+    // With no empty slot to reuse, an addition gets a new one after all the others.
     invariant graph.has_no_gaps()
 
     try_change(edit graph, change)
@@ -361,6 +362,7 @@ pub fn clear_history_and_add(
 
   history.clear()
   for action in earlier {
+    // With no empty slot to reuse, an addition gets a new one after all the others.
     invariant history.graph.has_no_gaps()
 
     try_action(edit history, action)
