@@ -111,7 +111,7 @@ A lookup, a graph's counts, and adding, moving, subdividing or removing an edge 
 
 A history keeps a small record for each node or edge that an edit adds, removes or gives a new value, and for each end that it moves, along with any value that went out of the graph. Recording, undoing, redoing and cancelling take time for just those (amortized), whatever the size of the graph or a node's degree. Each edit counts, so a step that sets one value 500 times keeps 500 values. A `clear` moves the graph's contents into the step without copying them, and their memory stays there until the step is forgotten or undone. A forgotten step releases what it kept. Beside a million parallel edges, removing one and undoing that 100,000 times takes about 10 ms (test/history_scale.stet).
 
-A random graph of a million edges takes about half a second to build, and about 200 MB at the peak of test/scale.stet. The first `stet add` on a machine takes about 50 seconds, since it runs the package's proofs.
+A random graph of a million edges takes about half a second to build, and about 200 MB at the peak of test/scale.stet. The first `stet add` on a machine takes about 70 seconds, since it runs the package's proofs.
 
 ## What's proved
 - In a plain graph, once a handle has stopped working, no series of edits makes it work again, including those that reuse its slot, or compact or clear the graph.

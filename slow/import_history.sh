@@ -1,5 +1,5 @@
 #!/bin/sh
-# As test/import.sh does for a plain graph, checks that a program which uses a history can promise
+# As slow/import.sh does for a plain graph, checks that a program which uses a history can promise
 # never to panic or hang. It takes over a minute, so run it by hand from the project's top.
 set -eu
 

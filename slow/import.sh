@@ -1,6 +1,7 @@
 #!/bin/sh
 # Adds the package to a new program, as a user would. It must bring no warning of panics or endless
-# loops, and the program must be able to promise that it has neither, with types of its own.
+# loops, and the program must be able to promise that it has neither, with types of its own. It
+# takes over a minute on a new machine, so run it by hand from the project's top.
 set -eu
 
 package=$PWD
