@@ -116,13 +116,13 @@ A random graph of a million edges takes about half a second to build, and about 
 ## What's proved
 - In a plain graph, once a handle has stopped working, no series of edits makes it work again, including those that reuse its slot, or compact or clear the graph.
 - Every edge has both of its ends in the graph. It comes exactly once among its source's outgoing edges and once among its target's incoming ones, and those lists have nothing else.
-- Each edit adds, removes and moves just what the table above says, and every other handle keeps its value and its ends. An edit is refused exactly when its arguments are wrong, and then changes nothing.
+- Each edit adds, removes and moves just what the table above says, and every other handle keeps its value and its ends. An edit is refused exactly when it's given a stale handle, merges a node with itself, or splits off an edge that isn't at that side of the node. It then changes nothing.
 - A refusal names a handle that the call was given, and what it says of that handle is true. A view calls a stale handle unknown, and never hidden.
 - A view that hides a node also hides its edges. It shows everything that it wasn't told to hide, and its lists give each thing that it shows once, pointing the way that it should. `reversed()` flips its `is_reversed`, and hiding or filtering leaves that alone.
 - The table from `compact` has just the handles that worked, and each leads to the same value and the same ends. No old handle works afterward.
 - Every count and degree, of a graph or a view, is the length of the matching list.
 - A node's edges stay in the order that they were attached. A new or moved end goes last: in its old order for a merge, and in the order given for a split. No edit reorders the others.
-- `nodes()` and `edges()` go in the order that their handles sort. Compacting keeps the order of every list, and a view's lists are the graph's without what it hides.
+- `nodes()` and `edges()` go in the order that their handles sort, which after a removal may not be the order of adding. Compacting keeps the order of every list, and a view's lists are the graph's without what it hides.
 - `clear` is never refused, and leaves no node, edge or slot. From then until you remove something or merge two nodes, each node or edge that you add is listed last.
 - No call panics or runs forever, and every list comes to an end. So a program that says `must not panic` and `must terminate` can use the package.
 
@@ -130,12 +130,12 @@ With a history:
 - Undo and cancel leave the graph exactly as it was before the step, and redo exactly as it was after: the same handles, values and ends, and every list in the same order.
 - Only undo, redo and cancel make a refused handle work again, and nothing that you add gets a handle that was issued before. A handle that's refused when you stop the history stays refused.
 - Each edit is refused in the same cases as in a plain graph, and otherwise has the effects and the order that are proved above, and joins the open step. Compacting gives the same graph and the same table. A refused call changes neither the graph nor the steps.
-- `clear` is such an edit, so it's undone, redone and cancelled exactly. That what you add after it is listed last is proved up to the next undo, redo or cancel, and tested beyond that.
+- `clear` is an edit like any other, so it's undone, redone and cancelled exactly. What you add after it is listed last, as in a plain graph. That order is proved up to the next undo, redo or cancel, and only tested beyond it. Taking the clear back also brings back the old empty slots, which additions then reuse.
 - Starting, stopping and closing a step don't change the graph. Closing, undoing, redoing, cancelling and compacting keep just the steps and labels that the table says, and never more than the limit.
 - The rules above on ends, lists, counts and views still hold after every call, and no call panics or runs forever.
 
 **Where the proofs stop:**
-- They're about one graph and the calls above. Assigning a copy or a new graph or history to its variable can make a stale handle work again.
+- They're about one graph and the calls above. A handle from another graph may be accepted, and name something else. Assigning a copy or a new graph or history to its variable can make a stale handle work again.
 - A call stops the program if memory runs out, or if a graph has issued 2^63 handles of one kind, which takes centuries. For that second case, `stet needs` lists the opt-out `out_of_memory` in your program.
 - Your own code can still panic or hang inside a call, in a filter's test or a value's cleanup.
 - They're checked for the value types that this folder uses, such as Text and Int, and for filters whose answer depends only on what they're given. proved.stet has those that take several calls to state.
