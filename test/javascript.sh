@@ -6,4 +6,4 @@ set -eu
 # The long runs in edits.tests, copies.tests and history_model.tests are too slow here.
 # stacked_views.tests makes the same random edits.
 stet test --js stablegraph.tests tests/clearing.tests tests/compacting.tests tests/history.tests \
-  tests/rewiring.tests tests/stacked_views.tests tests/values.tests tests/views.tests
+  tests/links.tests tests/rewiring.tests tests/stacked_views.tests tests/values.tests tests/views.tests
