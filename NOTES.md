@@ -30,7 +30,6 @@ None.
 - A handle prints as `node 7` or `edge 7`. A graph never uses a number twice for the same kind of handle, so compacting changes it, and the numbers don't start again after clearing.
 - Removing a node drops its edges' values, and clearing drops every value. With a history, the step keeps them until it's forgotten.
 - A refused call drops the value that it was given.
-- Compacting doesn't look inside values, so a handle that's kept in one has to be translated too.
 - A graph that has used all 2^63 numbers for one kind of handle stops the program, as if memory had run out.
 - An edit that changes nothing, such as setting a value or an end to what it is already, or clearing an empty graph, still joins the open step.
 - While the open step has edits, undo and redo are refused even if they'd have nothing to do.

@@ -82,7 +82,7 @@ fn main() {
   diagram.close_step("Delete")
 
   if diagram.undo() is some(label) { Console.print("Undid {label}") }  // Undid Delete
-  Console.print(diagram.graph.node(pump))  // pump, by the same handle
+  Console.print(diagram.graph.node(pump))  // pump
 
   diagram.set_node_value(pump, "valve")
   diagram.cancel_step()
@@ -100,11 +100,63 @@ fn main() {
 | `undo()`, `redo()` | Takes back the latest step, or makes the last undone one again. Returns its label, or none if there's nothing to do. |
 | `cancel_step()` | Takes back the open edits for good. Whatever could be redone still can. |
 | `undo_labels()`, `redo_labels()`, `has_open_edits()` | For menus. The labels come nearest first. |
-| `compact()` | The same as in a graph, and forgets every step both ways. |
+| `compact()` | The same as in a graph, and forgets every step both ways. If your values hold handles, see below. |
 
 While the open step has edits, `undo`, `redo` and `compact` are refused with `open_step_has_edits`.
 
 When a removal is taken back, the node or edge returns under its own handle. When an addition is taken back, its handle is refused until you redo it. Whatever you add gets a handle that was never issued before.
+
+### Compacting when values hold handles
+`compact` doesn't look inside values, so you have to translate the handles that you keep there. **Don't leave that translation in a step.** Setting a value is an edit like any other, so one undo or cancel would put the old handles back, and break every link. Translate, and then start the history again, which keeps the graph as it is and leaves nothing to undo:
+
+```stet
+import local/stablegraph { Compaction, Graph, History, Node }
+
+data Part { name: Text, link: Node? = none }
+data Pipe { link: Node? }
+type Editor { diagram: History<Part, Pipe> }
+
+// Returns the table, for the handles that are kept outside the graph.
+fn Editor.compact(edit self) -> Compaction {
+  moved = @diagram.compact()  // If there are open edits, this fails and nothing changes.
+  for node in @diagram.graph.nodes().list() {
+    part = @diagram.graph.node(node)
+    if part.link is some(link) {
+      // A link to something that was removed becomes none.
+      @diagram.set_node_value(node, Part { ..part, link: moved.node(link) })
+    }
+  }
+
+  for arrow in @diagram.graph.edges().list() {
+    if @diagram.graph.edge(arrow.edge).link is some(link) {
+      @diagram.set_edge_value(arrow.edge, Pipe { link: moved.node(link) })
+    }
+  }
+
+  limit = @diagram.max_steps  // Read this first, so that the next line doesn't copy the graph.
+  @diagram = History.start(@diagram.stop(), limit)
+  moved
+}
+
+fn main() {
+  var editor = Editor { diagram: History.start(Graph.new(), 10) }
+  group = editor.diagram.add_node(Part { name: "group" })
+  pump = editor.diagram.add_node(Part { name: "pump", link: group })
+  _ = editor.diagram.add_edge(pump, pump, Pipe { link: group })
+  editor.diagram.close_step("Draw")
+
+  _ = editor.compact()
+  Console.print(editor.diagram.undo() else "Nothing to undo")  // Nothing to undo
+
+  graph = editor.diagram.graph
+  for arrow in graph.edges() {
+    part = graph.node(arrow.source)
+    pipe = graph.edge(arrow.edge)
+    if part.link is some(link) { Console.print(graph.node(link).name) }  // group
+    if pipe.link is some(link) { Console.print(graph.node(link).name) }  // group
+  }
+}
+```
 
 ## Costs
 A lookup, a graph's counts, and adding, moving, subdividing or removing an edge take constant time (amortized where something is added), however many edges a node has. Removing, merging or splitting a node takes time for each edge that it removes or moves. `nodes`, `edges`, `compact`, `clear` and the filters visit every slot. A view copies nothing of the graph, and keeps at most a bit for each slot. Its counts are counted on each call.
