@@ -2,18 +2,12 @@
 // the peak would grow with each one.
 
 import stablegraph { Graph }
-import unix { Process }
+import ./measuring { peak_bytes }
 
 const graph_count = 20
 const edge_count = 200_000
 
-data PeakUnknown {}
 data PeakGrew { after_one: Int, after_all: Int }
-
-fn peak_bytes() -> Int {
-  :ok(_, _, peak) = Process.resource_usage() else fail PeakUnknown {}
-  peak
-}
 
 fn fill_and_clear(edit graph: Graph<Int, Int>) {
   var last = graph.add_node(0)
