@@ -14,3 +14,15 @@ pub fn peak_bytes() -> Int {
   :ok(_, _, peak) = Process.resource_usage() else fail UsageUnknown {}
   peak
 }
+
+// The processor time that some work takes, which other programs disturb less than they do a clock.
+pub fn time_of<F>(work: fn() fails F) -> Duration {
+  before = time_used()
+  work()
+  time_used() - before
+}
+
+fn time_used() -> Duration {
+  :ok(user, system, _) = Process.resource_usage() else fail UsageUnknown {}
+  1us * (user + system)
+}
