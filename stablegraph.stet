@@ -13,7 +13,7 @@ part parts/lemmas, parts/history_lemmas
 
 import bitset { BitSet }
 import ./handles
-import ./storage/arena { Arena, Moves, Stock }
+import ./storage/arena { Arena, Id, Moves, Removed, Stock }
 import ./storage/chains { Chains, Layout, Place, Walk }
 
 pub type Node = handles.Node

@@ -8,19 +8,23 @@ part of stablegraph
 
 // A node only comes or goes while it has no edges. An end's `Place` says where it stands in its
 // node's list, so that it can go back there without a search.
+//
+// Every change is as large as the largest case, so each value is in a box. Removals and additions
+// are taken back latest first, so what's restored needs only its stamp, and gets its old slot.
 type Change<N: Owned, E: Owned> =
-  | restore_node(Node, N)
+  | restore_node(Box<Removed<N>>)
   | remove_node(Node)
-  | restore_edge(Edge, E, Place, Place)
+  | restore_edge(Box<Removed<E>>, Place, Place)
   | remove_edge(Edge)
-  | set_node_value(Node, N)
-  | set_edge_value(Edge, E)
+  | set_node_value(Node, Box<N>)
+  | set_edge_value(Edge, Box<E>)
   | move_source(Edge, Place)
   | move_target(Edge, Place)
-  | restore_contents(Box<Graph<N, E>>)  // The box keeps every other change small.
+  | restore_contents(Box<Graph<N, E>>)
   | clear
 
-// Makes the changes from the last to the first, and returns those that would take that back.
+// Makes the changes from the last to the first, and returns those that would take that back. It
+// reuses their list, which makes up for the time that the boxes take.
 fn Graph.apply_all(
   edit self,
   take changes: List<Change<N, E>>,
@@ -30,74 +34,92 @@ fn Graph.apply_all(
   claim identical(@state(), goal) and @remembers_issued(old self)
   claim @state().leads_to(result, (old self).state()) and @has_issued_all(result)
 
-  var left = take changes, reversal = List<Change<N, E>>()
-  reversal.reserve(left.size)
-  while left.pop() is some(change) {
+  var list = take changes
+  list.reverse()
+  for done in 0..list.size {
+    invariant @state().leads_to(list[done..].reversed(), goal) and @has_issued_all(list)
+    invariant @state().leads_to(list[..done], (old self).state())
+    invariant @remembers_issued(old self)
+
+    @apply(edit list[done])
+  }
+
+  list
+}
+
+// Does the same with no way back, so each value that goes out of the graph is dropped at once.
+fn Graph.apply_for_good(edit self, take changes: List<Change<N, E>>, goal: ProofOnly<State<N, E>>) {
+  proved require @state().leads_to(changes, goal) and @has_issued_all(changes)
+  claim identical(@state(), goal) and @remembers_issued(old self)
+
+  var left = take changes
+  while left.pop() is some(last) {
     invariant @state().leads_to(left, goal) and @has_issued_all(left)
-    invariant @state().leads_to(reversal, (old self).state()) and @has_issued_all(reversal)
     invariant @remembers_issued(old self)
     decreases left.size
 
-    reversal.push(@apply(change))
+    var change = take last
+    @apply(edit change)
   }
-
-  reversal
 }
 
-// Makes a change, and returns the one that would take it back.
-fn Graph.apply(edit self, take change: Change<N, E>) -> Change<N, E> {
+// Makes a change, and turns it into the one that would take it back.
+inline fn Graph.apply(edit self, edit change: Change<N, E>) {
   proved require @state().allows(change) and @has_issued(change)
-  claim identical(@state(), (old self).state().after(change)) and @remembers_issued(old self)
-  claim @state().goes_to(result, (old self).state()) and @has_issued(result)
+  claim identical(@state(), (old self).state().after(old change)) and @remembers_issued(old self)
+  claim @state().goes_to(change, (old self).state()) and @has_issued(change)
 
-  match take change {
-    :restore_node(node, value) => {
-      @node_arena.restore(node.id, value)
-      :remove_node(node)
-    }
-    :remove_node(node) => :restore_node(node, @node_arena.remove(node.id))
-    :restore_edge(edge, value, source, target) => @put_edge_back(edge, value, source, target)
-    :remove_edge(edge) => @take_edge_out(edge)
-    :set_node_value(node, value) => :set_node_value(node, @node_arena.exchange(node.id, value))
-    :set_edge_value(edge, value) => :set_edge_value(edge, @edge_arena.exchange(edge.id, value))
+  match take replace(edit change, :clear) {
+    :restore_node(removed) =>
+      change = :remove_node(Node { id: @node_arena.restore(take removed.value) })
+    :remove_node(node) => change = :restore_node(boxed(node.id, @node_arena.remove(node.id)))
+    :restore_edge(removed, source, target) =>
+      change = :remove_edge(@put_edge_back(removed, source, target))
+    :remove_edge(edge) => change = @take_edge_out(edge)
+    :set_node_value(node, value) =>
+      change = :set_node_value(node, @node_arena.exchange(node.id, value))
+    :set_edge_value(edge, value) =>
+      change = :set_edge_value(edge, @edge_arena.exchange(edge.id, value))
     :move_source(edge, place) => {
       proof chains.place_is_there(@by_source, edge.id.slot, place)
-      :move_source(edge, @by_source.relocate(edge.id.slot, place))
+      change = :move_source(edge, @by_source.relocate(edge.id.slot, place))
     }
     :move_target(edge, place) => {
       proof chains.place_is_there(@by_target, edge.id.slot, place)
-      :move_target(edge, @by_target.relocate(edge.id.slot, place))
+      change = :move_target(edge, @by_target.relocate(edge.id.slot, place))
     }
     :restore_contents(contents) => {
       @put_contents_back(take contents.value)
-      :clear
+      change = :clear
     }
-    :clear => :restore_contents(Box.of(@take_contents()))
+    :clear => change = :restore_contents(Box.of(@take_contents()))
   }
+}
+
+fn boxed<T: Owned>(id: Id, take value: T) -> Box<Removed<T>> {
+  Box.of(Removed { stamp: id.stamp, item: value })
 }
 
 fn Graph.put_edge_back(
   edit self,
-  edge: Edge,
-  take value: E,
+  take removed: Box<Removed<E>>,
   source: Place,
   target: Place,
-) -> Change<N, E> {
-  proved require @state().allows(:restore_edge(edge, value, source, target))
-    and @has_issued_edge(edge)
-  claim identical(@state(), (old self).state().after(:restore_edge(edge, value, source, target)))
-  claim @state().goes_to(result, (old self).state())
-  claim @has_issued(result) and @remembers_issued(old self)
+) -> Edge {
+  proved require @state().allows(:restore_edge(removed, source, target))
+    and @has_issued(:restore_edge(removed, source, target))
+  claim identical(@state(), (old self).state().after(:restore_edge(removed, source, target)))
+  claim @state().goes_to(:remove_edge(result), (old self).state()) and @remembers_issued(old self)
 
-  @edge_arena.restore(edge.id, value)
-  @by_source.insert(edge.id.slot, source)
-  @by_target.insert(edge.id.slot, target)
-  proof chains.layout_after_insert(old @by_source, @by_source, edge.id.slot, source)
-  proof chains.layout_after_insert(old @by_target, @by_target, edge.id.slot, target)
-  :remove_edge(edge)
+  id = @edge_arena.restore(take removed.value)
+  @by_source.insert(id.slot, source)
+  @by_target.insert(id.slot, target)
+  proof chains.layout_after_insert(old @by_source, @by_source, id.slot, source)
+  proof chains.layout_after_insert(old @by_target, @by_target, id.slot, target)
+  Edge { id }
 }
 
-fn Graph.take_edge_out(edit self, edge: Edge) -> Change<N, E> {
+inline fn Graph.take_edge_out(edit self, edge: Edge) -> Change<N, E> {
   require @has_edge(edge)
   claim identical(@state(), (old self).state().after(:remove_edge(edge)))
   claim @state().goes_to(result, (old self).state())
@@ -107,11 +129,11 @@ fn Graph.take_edge_out(edit self, edge: Edge) -> Change<N, E> {
   target = @by_target.place_of(edge.id.slot)
   @by_source.remove(edge.id.slot)
   @by_target.remove(edge.id.slot)
-  value = @edge_arena.remove(edge.id)
+  removed = boxed(edge.id, @edge_arena.remove(edge.id))
   proof chains.layout_after_drop(old @by_source, @by_source, edge.id.slot)
   proof chains.layout_after_drop(old @by_target, @by_target, edge.id.slot)
-  proof removed_edge_goes_back(old self, self, edge, value)
-  :restore_edge(edge, value, source, target)
+  proof removed_edge_goes_back(old self, self, edge, removed)
+  :restore_edge(removed, source, target)
 }
 
 // Refills an empty graph with what `take_contents` returned.

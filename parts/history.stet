@@ -116,7 +116,7 @@ pub fn History.cancel_step(edit self) {
   claim identical(@graph.state(), old @settled) and not @has_open_edits()
   claim @keeps_steps(old self)
 
-  _ = @graph.apply_all(replace(edit @open, []), @settled)
+  @graph.apply_for_good(replace(edit @open, []), @settled)
 }
 
 // Takes back the latest closed step, and returns its label, or none if there's nothing to undo.

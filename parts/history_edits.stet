@@ -54,7 +54,7 @@ pub fn History.set_node_value(edit self, node: Node, take value: N) fails Refuse
   claim every other: Node { @graph.keeps_lists(old @graph, other) }
 
   @graph.check_node(node)
-  @open.push(:set_node_value(node, @graph.node_arena.exchange(node.id, value)))
+  @open.push(:set_node_value(node, @graph.node_arena.exchange(node.id, Box.of(value))))
 }
 
 pub fn History.set_edge_value(edit self, edge: Edge, take value: E) fails Refused {
@@ -68,7 +68,7 @@ pub fn History.set_edge_value(edit self, edge: Edge, take value: E) fails Refuse
   claim every node: Node { @graph.keeps_lists(old @graph, node) }
 
   @graph.check_edge(edge)
-  @open.push(:set_edge_value(edge, @graph.edge_arena.exchange(edge.id, value)))
+  @open.push(:set_edge_value(edge, @graph.edge_arena.exchange(edge.id, Box.of(value))))
 }
 
 pub fn History.remove_edge(edit self, edge: Edge) -> E fails Refused {
@@ -88,8 +88,9 @@ pub fn History.remove_edge(edit self, edge: Edge) -> E fails Refused {
   source = @graph.by_source.place_of(edge.id.slot)
   target = @graph.by_target.place_of(edge.id.slot)
   value = @graph.remove_edge(edge)
-  proof removed_edge_goes_back(old @graph, @graph, edge, value)
-  @open.push(:restore_edge(edge, value, source, target))
+  removed = boxed(edge.id, value)
+  proof removed_edge_goes_back(old @graph, @graph, edge, removed)
+  @open.push(:restore_edge(removed, source, target))
   value
 }
 
@@ -398,7 +399,7 @@ fn History.remove_bare_node(edit self, node: Node) -> N {
   claim @graph.keeps_every_edge(old @graph)
 
   value = @graph.node_arena.remove(node.id)
-  @open.push(:restore_node(node, value))
+  @open.push(:restore_node(boxed(node.id, value)))
   value
 }
 

@@ -29,16 +29,17 @@ proof fn removed_edge_goes_back<N: Owned, E: Owned>(
   before: Graph<N, E>,
   after: Graph<N, E>,
   edge: Edge,
-  value: E,
+  removed: Box<Removed<E>>,
 ) {
   require before.has_edge(edge), identical(after.node_arena, before.node_arena)
-  require before.edge_arena.stock().adds(after.edge_arena.stock(), edge.id, value)
+  require before.edge_arena.stock().adds(after.edge_arena.stock(), edge.id, removed.item)
+  require removed.stamp == edge.id.stamp
   require after.by_source.drops(before.by_source, edge.id.slot)
   require after.by_target.drops(before.by_target, edge.id.slot)
 
   spec source = before.by_source.place_of(edge.id.slot)
   spec target = before.by_target.place_of(edge.id.slot)
-  claim after.state().goes_to(:restore_edge(edge, value, source, target), before.state())
+  claim after.state().goes_to(:restore_edge(removed, source, target), before.state())
 
   chains.layout_after_drop(before.by_source, after.by_source, edge.id.slot)
   chains.goes_back(before.by_source, edge.id.slot)

@@ -60,12 +60,13 @@ spec fn State.allows(self, change: Change<N, E>) -> Bool {
   opaque
 
   match change {
-    :restore_node(node, _) => @nodes.fills_next(node.id)
+    :restore_node(removed) => @nodes.fills_next(@nodes.next_id(removed.stamp))
     :remove_node(node) => @nodes.has(node.id)
       and @sources.members(node.id.slot) == []
       and @targets.members(node.id.slot) == []
-    :restore_edge(edge, _, source, target) =>
-      @edges.fills_next(edge.id) and @has_place(@sources, source) and @has_place(@targets, target)
+    :restore_edge(removed, source, target) => @edges.fills_next(@edges.next_id(removed.stamp))
+      and @has_place(@sources, source)
+      and @has_place(@targets, target)
     :remove_edge(edge) => @edges.has(edge.id)
     :set_node_value(node, _) => @nodes.has(node.id)
     :set_edge_value(edge, _) => @edges.has(edge.id)
@@ -86,13 +87,19 @@ spec fn State.after(self, change: Change<N, E>) -> State<N, E> {
   opaque
 
   match change {
-    :restore_node(node, value) => State { ..self, nodes: @nodes.with_added(node.id, value) }
+    :restore_node(removed) => State {
+      ..self,
+      nodes: @nodes.with_added(@nodes.next_id(removed.stamp), removed.item),
+    }
     :remove_node(node) => State { ..self, nodes: @nodes.without(node.id) }
-    :restore_edge(edge, value, source, target) => State {
-      nodes: @nodes,
-      edges: @edges.with_added(edge.id, value),
-      sources: @sources.with_member(edge.id.slot, source),
-      targets: @targets.with_member(edge.id.slot, target),
+    :restore_edge(removed, source, target) => {
+      id = @edges.next_id(removed.stamp)
+      State {
+        nodes: @nodes,
+        edges: @edges.with_added(id, removed.item),
+        sources: @sources.with_member(id.slot, source),
+        targets: @targets.with_member(id.slot, target),
+      }
     }
     :remove_edge(edge) => State {
       nodes: @nodes,
@@ -100,8 +107,8 @@ spec fn State.after(self, change: Change<N, E>) -> State<N, E> {
       sources: @sources.without(edge.id.slot),
       targets: @targets.without(edge.id.slot),
     }
-    :set_node_value(node, value) => State { ..self, nodes: @nodes.with_value(node.id, value) }
-    :set_edge_value(edge, value) => State { ..self, edges: @edges.with_value(edge.id, value) }
+    :set_node_value(node, value) => State { ..self, nodes: @nodes.with_value(node.id, value.value) }
+    :set_edge_value(edge, value) => State { ..self, edges: @edges.with_value(edge.id, value.value) }
     :move_source(edge, place) => State {
       ..self,
       sources: @sources.without(edge.id.slot).with_member(edge.id.slot, place),
@@ -127,8 +134,8 @@ pub spec fn Graph.has_issued_edge(self, edge: Edge) -> Bool {
 // Whether the graph has issued any handle that the change would bring back.
 spec fn Graph.has_issued(self, change: Change<N, E>) -> Bool {
   match change {
-    :restore_node(node, _) => @has_issued_node(node)
-    :restore_edge(edge, _, _, _) => @has_issued_edge(edge)
+    :restore_node(removed) => removed.stamp < @node_arena.next_stamp
+    :restore_edge(removed, _, _) => removed.stamp < @edge_arena.next_stamp
     :restore_contents(contents) => @remembers_issued(contents.value)
     else => true
   }

@@ -101,15 +101,19 @@ pub fn Arena.add(edit self, take value: T) -> Id {
   @fill(stamp, value)
 }
 
-// Puts a value back under the id that it had. Slots are reused latest first, so if removals and
-// additions are taken back latest first too, the id's slot is always the next to be filled.
-pub fn Arena.restore(edit self, id: Id, take value: T) {
-  require id.slot == (@vacant.last() else @slots.size) and id.stamp < @next_stamp
-  claim @has(id) and (old self).id_at(id.slot) is none and @next_stamp == old @next_stamp
-  claim @is_unchanged_apart_from(old self, id.slot)
-  claim @stock().adds((old self).stock(), id, value)
+// What `restore` needs to know of a value that was removed.
+pub data Removed<T: Owned> { stamp: Int, item: T }
 
-  _ = @fill(id.stamp, value)
+// Puts a value back under the stamp that it had. Slots are reused latest first, so if removals and
+// additions are taken back latest first too, it gets its old slot, and so its old id.
+pub fn Arena.restore(edit self, take removed: Removed<T>) -> Id {
+  require removed.stamp < @next_stamp
+  claim result == (old self).stock().next_id(removed.stamp)
+  claim @has(result) and (old self).id_at(result.slot) is none and @next_stamp == old @next_stamp
+  claim @is_unchanged_apart_from(old self, result.slot)
+  claim @stock().adds((old self).stock(), result, removed.item)
+
+  @fill(removed.stamp, take removed.item)
 }
 
 fn Arena.fill(edit self, stamp: Int, take value: T) -> Id {
@@ -142,17 +146,19 @@ pub fn Arena.remove(edit self, id: Id) -> T {
   entry.value
 }
 
-// Gives an id another value, and returns the one that it had.
-pub fn Arena.exchange(edit self, id: Id, take value: T) -> T {
+// Gives an id the value in a box, and returns that box with the one that it had.
+pub fn Arena.exchange(edit self, id: Id, take box: Box<T>) -> Box<T> {
   require @has(id)
-  claim identical(some(result), (old self).get(id)) and identical(@get(id), some(value))
+  claim identical(some(result.value), (old self).get(id)) and identical(@get(id), some(box.value))
   claim @next_stamp == old @next_stamp and @size() == (old self).size()
   claim @is_unchanged_apart_from(old self, id.slot)
-  claim identical(@stock(), (old self).stock().with_value(id, value))
-  claim identical(@stock().with_value(id, result), (old self).stock())
+  claim identical(@stock(), (old self).stock().with_value(id, box.value))
+  claim identical(@stock().with_value(id, result.value), (old self).stock())
 
+  var reused = take box
   edit entry = @slots[id.slot] else never
-  replace(edit entry.value, value)
+  swap(edit entry.value, edit reused.value)
+  reused
 }
 
 // Hands over every value and slot, and is left as a new arena, except that it still never issues an
@@ -222,6 +228,11 @@ pub spec fn Stock.id_at(self, slot: Size) -> Id? {
 
 pub spec fn Stock.has(self, id: Id) -> Bool { @id_at(id.slot) == id }
 pub spec fn Stock.fills_next(self, id: Id) -> Bool { @free.get(0) == id.slot }
+
+// The id that a stamp makes with the slot that's filled next.
+pub spec fn Stock.next_id(self, stamp: Int) -> Id {
+  Id { slot: Size.of(@free.get(0) else 0) else 0, stamp }
+}
 
 pub spec fn Stock.with_value(self, id: Id, value: T) -> Stock<T> {
   Stock { ..self, entries: @entries_with(id.slot, Entry { stamp: id.stamp, value }) }

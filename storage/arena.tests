@@ -37,7 +37,7 @@ test "values go back under their own ids, and a later one still gets a new id" {
 
   _ = names.remove(third)
   _ = names.remove(second)
-  names.restore(first, "first")
+  expect names.restore(Removed { stamp: first.stamp, item: "first" }) == first
   expect names.get(first) == "first" and not names.has(second) and not names.has(third)
 
   fourth = names.add("fourth")
