@@ -40,6 +40,10 @@ pub proof fn reads_alike<N: Owned, E: Owned>(a: Graph<N, E>, b: Graph<N, E>) {
   claim a.nodes().remaining() == b.nodes().remaining()
   claim a.edges().remaining_edges() == b.edges().remaining_edges()
 
+  // So an addition that's taken back leaves no slot behind.
+  claim a.node_arena.slot_count() == b.node_arena.slot_count()
+  claim a.edge_arena.slot_count() == b.edge_arena.slot_count()
+
   arena.same_stock(a.node_arena, b.node_arena)
   arena.same_stock(a.edge_arena, b.edge_arena)
   chains.same_chains(a.by_source, b.by_source)

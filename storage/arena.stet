@@ -259,12 +259,13 @@ pub spec fn Stock.adds(self, other: Stock<T>, id: Id, value: T) -> Bool {
     and identical(other, @without(id))
 }
 
-// Arenas with the same stock have the same ids and values, in the same order.
+// Arenas with the same stock have the same ids and values, in the same order, and as many slots.
 pub proof fn same_stock<T: Owned>(a: Arena<T>, b: Arena<T>) {
   require identical(a.stock(), b.stock())
   claim every slot: Size { a.id_at(slot) == b.id_at(slot) }
   claim every id: Id { identical(a.get(id), b.get(id)) }
   claim a.size() == b.size() and a.ids_from(0) == b.ids_from(0)
+  claim a.slot_count() == b.slot_count()
 
   same_ids_from(a, b, 0)
 }
