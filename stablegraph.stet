@@ -15,6 +15,7 @@ import bitset { BitSet }
 import ./handles
 import ./storage/arena { Arena, Id, Moves, Removed, Stock }
 import ./storage/chains { Chains, Layout, Place, Walk }
+import ./storage/room { is_mostly_spare }
 
 pub type Node = handles.Node
 pub type Edge = handles.Edge

@@ -149,10 +149,11 @@ pub fn History.set_target(edit self, edge: Edge, target: Node) fails Refused {
   @open.push(:move_target(edge, place))
 }
 
-// The step takes the old contents as they are, so nothing is copied.
+// The step takes the old contents as they are, and not a copy.
 pub fn History.clear(edit self) {
   claim @graph.is_cleared(old @graph) and identical(@graph.state(), State.empty())
 
+  @graph.trim()  // Once they're in the step, the room of what was undone is out of reach.
   @open.push(:restore_contents(Box.of(@graph.take_contents())))
 }
 

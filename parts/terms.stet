@@ -66,6 +66,13 @@ pub spec fn Graph.revives_nothing(self, before: Graph<N, E>) -> Bool {
     }
 }
 
+// Whether the graph differs in nothing but its spare room.
+pub spec fn Graph.is_same_as(self, before: Graph<N, E>) -> Bool {
+  identical(@state(), before.state())
+    and @node_arena.is_same_as(before.node_arena)
+    and @edge_arena.is_same_as(before.edge_arena)
+}
+
 // Whether no node, edge or slot is left, and each handle that worked is refused for good.
 pub spec fn Graph.is_cleared(self, before: Graph<N, E>) -> Bool {
   @node_count() == 0

@@ -1,5 +1,7 @@
 // Keeps values in reusable slots, and names each by an id that's never issued twice.
 
+import ./room { is_mostly_spare }
+
 // Every id gets a stamp of its own. One counter serves the whole arena, and not one for each slot,
 // so that slots can be given back without forgetting which ids they've had.
 pub type Id { pub readonly slot: Size, pub readonly stamp: Int }
@@ -12,6 +14,8 @@ pub type Arena<T: Owned> {
   slots: List<Entry<T>?>,
   vacant: List<Size>,
   pub readonly next_stamp: Int,
+  // The most slots that there have been since the last trim, as noted each time that one went.
+  room: Size = 0,
 }
   claim every slot in @slots {
     if slot is some(entry) { entry.stamp < @next_stamp }
@@ -22,6 +26,8 @@ pub type Arena<T: Owned> {
     every i in 0..j { @vacant[i] != @vacant[j] }
   }
   claim @vacant.size == @slots.count(slot => slot is none)
+  // The last slot isn't kept if it would be the last to be reused.
+  claim @vacant.get(0) != @slots.size - 1
 
 pub fn Arena.new() -> Arena<T> {
   claim result.size() == 0
@@ -142,8 +148,32 @@ pub fn Arena.remove(edit self, id: Id) -> T {
   claim (old self).stock().adds(@stock(), id, result)
 
   entry = @slots[id.slot].take() else never
-  @vacant.push(id.slot)
+  if @vacant.is_empty() and id.slot == @slots.size - 1 {
+    // The next value gets this slot's number either way.
+    @room = max(@room, @slots.size)
+    _ = @slots.pop()
+  } else {
+    @vacant.push(id.slot)
+  }
+
   entry.value
+}
+
+pub fn Arena.needs_trim(self) -> Bool { is_mostly_spare(@slots.size, @room) }
+
+// Gives back the memory of slots that have gone, if that's most of it.
+pub fn Arena.trim(edit self) {
+  claim @is_same_as(old self) and identical(@stock(), (old self).stock())
+
+  if not @needs_trim() { return }
+  @slots.shrink_to_fit()
+  @vacant.shrink_to_fit()
+  @room = 0
+}
+
+// Whether two arenas differ in nothing but their spare room.
+pub spec fn Arena.is_same_as(self, other: Arena<T>) -> Bool {
+  identical(self, Arena { ..other, room: @room })
 }
 
 // Gives an id the value in a box, and returns that box with the one that it had.
@@ -178,9 +208,10 @@ pub fn Arena.restore_all(edit self, take earlier: Arena<T>) {
   claim identical(self, Arena { ..earlier, next_stamp: old @next_stamp })
   claim identical(@stock(), earlier.stock())
 
-  Arena { slots, vacant, .. } = take earlier
+  Arena { slots, vacant, room, .. } = take earlier
   @slots = slots
   @vacant = vacant
+  @room = room
 }
 
 pub spec fn Arena.is_unchanged_apart_from(self, before: Arena<T>, changed: Size) -> Bool {
@@ -368,5 +399,6 @@ pub fn Arena.compact(edit self) -> Moves {
 
   @slots = slots
   @vacant = []
+  @room = 0
   Moves { old_ids, new_slots, first_stamp }
 }

@@ -10,7 +10,7 @@ test "a removed id isn't mistaken for the one that takes its slot" {
 test "a steady turnover of values needs no more slots" {
   var numbers = Arena<Int>.new()
   for n in 0..1000 { expect numbers.remove(numbers.add(n)) == n }
-  expect numbers.size() == 0 and numbers.slot_count() == 1
+  expect numbers.size() == 0 and numbers.slot_count() == 0
 }
 
 test "compacting frees the empty slots, and doesn't bring back the ids that they had" {

@@ -10,6 +10,7 @@ must not panic
 part layout
 
 import ./arena { Moves, slot_limit }
+import ./room { is_mostly_spare }
 
 type Link { chain: Size, previous: Size?, next: Size? }
 
@@ -312,6 +313,27 @@ pub fn Chains.move_all(edit self, from: Size, to: Size) {
     member = @first(from) else never
     @remove(member)
     @push(to, member)
+  }
+}
+
+// Gives back the memory for chains and members past these counts, if that's most of it.
+pub fn Chains.trim(edit self, chain_count: Size, member_count: Size) {
+  proved require every member: Size {
+    if @chain_of(member) is some(chain) { chain < chain_count and member < member_count }
+  }
+
+  claim every member: Size { @chain_of(member) == (old self).chain_of(member) }
+  claim every chain: Size { @members(chain) == (old self).members(chain) }
+  claim @layout() == (old self).layout()
+
+  if is_mostly_spare(chain_count, @chains.size) {
+    @chains.truncate(chain_count)
+    @chains.shrink_to_fit()
+  }
+
+  if is_mostly_spare(member_count, @links.size) {
+    @links.truncate(member_count)
+    @links.shrink_to_fit()
   }
 }
 

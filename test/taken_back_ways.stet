@@ -55,17 +55,22 @@ fn can_combine(kind: Import, way: Way) -> Bool {
   kind is :nodes | :edges | :both or way is not :small_steps | :bit_by_bit
 }
 
-fn main() {
-  var kept = List<Diagram>()
-  _ = add_and_take_back(:both, :small_steps)
-  after_one = peak_bytes()
-
+fn each_way<F>(visit: fn(Import, Way) fails F) fails F {
   for kind in Import.all {
-    for way in Way.all.filter(way => can_combine(kind, way)) {
-      for _ in 0..history_count { kept.push(add_and_take_back(kind, way)) }
-      check(peak_bytes() <= 2 * after_one, "{kind.name}, {way.name}: the memory is given back")
-    }
+    for way in Way.all.filter(way => can_combine(kind, way)) { visit(kind, way) }
+  }
+}
+
+// The peak is that of the costliest way, and whatever is kept by then comes on top of it.
+fn main() {
+  each_way((kind, way) => _ = add_and_take_back(kind, way))
+  with_none_kept = peak_bytes()
+
+  var kept = List<Diagram>()
+  for _ in 0..history_count {
+    each_way((kind, way) => kept.push(add_and_take_back(kind, way)))
+    check(peak_bytes() <= with_none_kept * 3 / 2, "the memory is given back")
   }
 
-  Console.print("{after_one >> 20} MB for one, and {peak_bytes() >> 20} MB for {kept.size}")
+  Console.print("{with_none_kept >> 20} MB, and {peak_bytes() >> 20} MB with {kept.size} kept")
 }
