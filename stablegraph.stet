@@ -137,6 +137,9 @@ pub fn Graph.add_edge(edit self, source: Node, target: Node, take value: E) -> E
         and @edges_to(node)
           == (old self).edges_to(node) + (if node == target { [result] } else { [] })
     }
+  } by {
+    addition_goes_last(old @edge_arena, @edge_arena, old @by_source, @by_source, result, source)
+    addition_goes_last(old @edge_arena, @edge_arena, old @by_target, @by_target, result, target)
   }
 
   @check_node(source)

@@ -32,6 +32,27 @@ proof fn filtered_twice<T: Exact>(
   claim identical(items.filter(first).filter(second), items.filter(both))
 }
 
+// Putting a new edge's slot at the end of a node's chain does the same to the lists of edges.
+proof fn addition_goes_last<E: Owned>(
+  edges_before: Arena<E>,
+  edges: Arena<E>,
+  before: Chains,
+  after: Chains,
+  added: Edge,
+  node: Node,
+) {
+  require edges.has(added.id), edges.is_unchanged_apart_from(edges_before, added.id.slot)
+  require before.chain_of(added.id.slot) is none, after.appends(before, node.id.slot, added.id.slot)
+  claim every chain: Size {
+    edges_in(edges, after.members(chain))
+      == edges_in(edges_before, before.members(chain))
+        + (if chain == node.id.slot { [added] } else { [] })
+  } by {
+    prove every slot in before.members(chain) { edges.id_in(slot) == edges_before.id_in(slot) }
+    prove edges_in(edges, before.members(chain)) == edges_in(edges_before, before.members(chain))
+  }
+}
+
 // Taking an edge's slot out of the chains and the arena keeps the other edges in order.
 proof fn removal_keeps_order<N: Owned, E: Owned>(
   before: Graph<N, E>,

@@ -58,6 +58,7 @@ pub fn Graph.incoming(self, node: Node) -> Arrows<N, E> fails Refused {
 }
 
 pub type Nodes<N: Owned> { arena: read Arena<N>, next_slot: Size }
+  claim @arena.is_start(@next_slot)
 
 pub spec fn Nodes.will_give(self, node: Node) -> Bool {
   @arena.has(node.id) and node.id.slot >= @next_slot
@@ -90,6 +91,7 @@ pub Nodes<N> is Iterator {
 }
 
 pub type Arrows<N: Owned, E: Owned> { graph: read Graph<N, E>, left: EdgesLeft }
+  claim if @left is :from_slot(start) { @graph.edge_arena.is_start(start) }
   claim if @left is :chain(walk) {
     every slot in walk.rest { @graph.edge_at(slot) is not none }
   }

@@ -1,5 +1,6 @@
 // Keeps values in reusable slots, and names each by an id that's never issued twice.
 
+import ./gaps { mark_of, marks_cross_gaps, split_undoes_join }
 import ./room { is_mostly_spare }
 
 // Every id gets a stamp of its own. One counter serves the whole arena, and not one for each slot,
@@ -8,26 +9,29 @@ pub type Id { pub readonly slot: Size, pub readonly stamp: Int }
 
 Id is Equal, Ordered
 
-type Entry<T: Owned> { stamp: Int, value: T }
+// The mark of a slot that's in use is its id's stamp. That of an empty slot leads across the gap
+// that it's in, as gaps.stet explains.
+type Slot<T: Owned> { mark: Int, value: T? }
 
 pub type Arena<T: Owned> {
-  slots: List<Entry<T>?>,
+  slots: List<Slot<T>>,
   vacant: List<Size>,
   pub readonly next_stamp: Int,
   // The most slots that there have been since the last trim, as noted each time that one went.
   room: Size = 0,
 }
   claim every slot in @slots {
-    if slot is some(entry) { entry.stamp < @next_stamp }
+    if slot.value is none { 0 <= slot.mark < @slots.size } else { slot.mark < @next_stamp }
   }
   // The vacant list has just the empty slots, and has none twice.
-  claim every slot in @vacant { slot < @slots.size and @slots[slot] is none }
+  claim every slot in @vacant { slot < @slots.size and @slots[slot].value is none }
   claim every j in 0..@vacant.size {
     every i in 0..j { @vacant[i] != @vacant[j] }
   }
-  claim @vacant.size == @slots.count(slot => slot is none)
+  claim @vacant.size == @slots.count(slot => slot.value is none)
   // The last slot isn't kept if it would be the last to be reused.
   claim @vacant.get(0) != @slots.size - 1
+  claim has_right_marks(@slots, @vacant)
 
 pub fn Arena.new() -> Arena<T> {
   claim result.size() == 0
@@ -43,15 +47,26 @@ pub fn Arena.size(self) -> Size { @slots.size - @vacant.size }
 pub fn Arena.slot_count(self) -> Size { @slots.size }
 
 pub fn Arena.id_at(self, slot: Size) -> Id? {
-  entry = try (try @slots.get(slot))
-  Id { slot, stamp: entry.stamp }
+  held = try @slots.get(slot)
+  if held.value is none { none } else { Id { slot, stamp: held.mark } }
+}
+
+fn empty_mark<T: Owned>(slots: [Slot<T>], slot: Int) -> Int? {
+  held = try slots.get(slot)
+  if held.value is none { held.mark } else { none }
+}
+
+spec fn has_right_marks<T: Owned>(slots: [Slot<T>], vacant: [Size]) -> Bool {
+  opaque
+
+  every slot: Int { empty_mark(slots, slot) == mark_of(vacant, slot) }
 }
 
 // The ids in the slots from this one on, in order.
 pub spec fn Arena.ids_from(self, start: Size) -> List<Id> {
   decreases @slots.size - start
   claim if start <= @slots.size {
-    result.size == @slots.size - start - @slots[start..].count(slot => slot is none)
+    result.size == @slots.size - start - @slots[start..].count(slot => slot.value is none)
   }
 
   claim result.size <= max(@slots.size - start, 0)
@@ -65,8 +80,12 @@ pub spec fn Arena.ids_from(self, start: Size) -> List<Id> {
 // The id in a slot. For an empty slot, it's one that names nothing.
 pub spec fn Arena.id_in(self, slot: Size) -> Id { @id_at(slot) else Id { slot, stamp: -1 } }
 
-// The id in the first slot that's in use, at or after this one.
-pub fn Arena.first_from(self, start: Size) -> Id? {
+// Whether a search can start at this slot, which it can unless the one before is empty.
+pub fn Arena.is_start(self, slot: Size) -> Bool { empty_mark(@slots, slot - 1) is none }
+
+// The id in the first slot that's in use, at or after this one. It takes constant time.
+pub inline fn Arena.first_from(self, start: Size) -> Id? {
+  require @is_start(start)
   claim if result is some(id) { id.slot >= start and @has(id) }
   claim every slot: Size {
     if slot >= start and @id_at(slot) is not none { result is some(id) and id.slot <= slot }
@@ -78,19 +97,28 @@ pub fn Arena.first_from(self, start: Size) -> Id? {
     @ids_from(start) == []
   }
 
-  for slot in start..@slots.size {
-    if @id_at(slot) is some(id) { return id }
-  }
+  held = try @slots.get(start)
+  if held.value is not none { return Id { slot: start, stamp: held.mark } }
 
-  none
+  proof marks_cross_gaps(@vacant, start)
+  proof skips_empty_slots(self, start, held.mark + 1)
+  @id_at(held.mark + 1)
+}
+
+proof fn skips_empty_slots<T: Owned>(arena: Arena<T>, start: Size, end: Size) {
+  require start <= end, every slot in start..end { empty_mark(arena.slots, slot) is not none }
+  decreases end - start
+  claim arena.ids_from(start) == arena.ids_from(end)
+
+  if start < end { skips_empty_slots(arena, start + 1, end) }
 }
 
 pub fn Arena.has(self, id: Id) -> Bool { @id_at(id.slot) == id }
 
 pub fn Arena.get(self, id: Id) -> edit T? {
   edit slot = try @slots.get(id.slot)
-  edit entry = try slot
-  if entry.stamp == id.stamp { entry.value } else { none }
+  edit value = try slot.value
+  if slot.mark == id.stamp { value } else { none }
 }
 
 pub fn Arena.add(edit self, take value: T) -> Id {
@@ -122,17 +150,27 @@ pub fn Arena.restore(edit self, take removed: Removed<T>) -> Id {
   @fill(removed.stamp, take removed.item)
 }
 
-fn Arena.fill(edit self, stamp: Int, take value: T) -> Id {
+inline fn Arena.fill(edit self, stamp: Int, take value: T) -> Id {
   proved require stamp < @next_stamp
   claim result.slot == ((old @vacant).last() else old @slots.size) and result.stamp == stamp
   claim @stock().adds((old self).stock(), result, value)
 
   if @vacant.pop() is some(slot) {
-    @slots[slot] = Entry { stamp, value }
+    // This splits the slot's gap. The marks beside the slot are still as they were before it went.
+    mark = @slots[slot].mark
+    proof split_undoes_join(old @vacant, slot, mark)
+    if mark != slot {
+      start = min(mark, slot)
+      end = @slots[start].mark
+      @slots[start].mark = slot - 1
+      @slots[end].mark = slot + 1
+    }
+
+    @slots[slot] = Slot { mark: stamp, value }
     return Id { slot, stamp }
   }
 
-  @slots.push(Entry { stamp, value })
+  @slots.push(Slot { mark: stamp, value })
   Id { slot: @slots.size - 1, stamp }
 }
 
@@ -147,16 +185,28 @@ pub fn Arena.remove(edit self, id: Id) -> T {
   claim @is_unchanged_apart_from(old self, id.slot)
   claim (old self).stock().adds(@stock(), id, result)
 
-  entry = @slots[id.slot].take() else never
+  value = @slots[id.slot].value.take() else never
   if @vacant.is_empty() and id.slot == @slots.size - 1 {
     // The next value gets this slot's number either way.
     @room = max(@room, @slots.size)
     _ = @slots.pop()
   } else {
+    proof marks_cross_gaps(@vacant, id.slot - 1)
+    proof marks_cross_gaps(@vacant, id.slot + 1)
+
+    // This joins the slot to any gap on either side.
+    start = empty_mark(@slots, id.slot - 1) else id.slot
+    end = empty_mark(@slots, id.slot + 1) else id.slot
+    @slots[id.slot].mark = start
+    if start != end {
+      @slots[end].mark = start
+      @slots[start].mark = end
+    }
+
     @vacant.push(id.slot)
   }
 
-  entry.value
+  value
 }
 
 pub fn Arena.needs_trim(self) -> Bool { is_mostly_spare(@slots.size, @room) }
@@ -186,8 +236,8 @@ pub fn Arena.exchange(edit self, id: Id, take box: Box<T>) -> Box<T> {
   claim identical(@stock().with_value(id, result.value), (old self).stock())
 
   var reused = take box
-  edit entry = @slots[id.slot] else never
-  swap(edit entry.value, edit reused.value)
+  edit value = @slots[id.slot].value else never
+  swap(edit value, edit reused.value)
   reused
 }
 
@@ -216,7 +266,8 @@ pub fn Arena.restore_all(edit self, take earlier: Arena<T>) {
 
 pub spec fn Arena.is_unchanged_apart_from(self, before: Arena<T>, changed: Size) -> Bool {
   every slot: Size {
-    slot == changed or identical(@slots.get(slot), before.slots.get(slot))
+    slot == changed
+      or (@id_at(slot) == before.id_at(slot) and identical(@entry_at(slot), before.entry_at(slot)))
   }
 }
 
@@ -228,6 +279,8 @@ pub spec fn Arena.has_retired(self, id: Id) -> Bool { id.stamp < @next_stamp and
 
 // How many slots there could ever be.
 pub spec fn slot_limit() -> Int { (1 << 56) + 1 }
+
+type Entry<T: Owned> { stamp: Int, value: T }
 
 // What an arena holds, and the order in which it will fill its empty slots. It covers every slot
 // that there could be, so it's the same whether or not the arena has grown to have one.
@@ -247,7 +300,10 @@ pub spec fn Arena.stock(self) -> Stock<T> {
   }
 }
 
-spec fn Arena.entry_at(self, slot: Int) -> Entry<T>? { try @slots.get(slot) }
+spec fn Arena.entry_at(self, slot: Int) -> Entry<T>? {
+  held = try @slots.get(slot)
+  Entry { stamp: held.mark, value: try held.value }
+}
 
 pub spec fn Stock.empty() -> Stock<T> {
   Stock { entries: range_list(0, slot_limit()).map(_ => none), free: range_list(0, slot_limit()) }
@@ -357,7 +413,7 @@ pub fn Arena.compact(edit self) -> Moves {
   first_stamp = @next_stamp
   @next_stamp = stamp_after(first_stamp, size)
 
-  var slots = List<Entry<T>?>(), old_ids = List<Id>(), new_slots = List<Size?>()
+  var slots = List<Slot<T>>(), old_ids = List<Id>(), new_slots = List<Size?>()
   slots.reserve(size)
   old_ids.reserve(size)
   new_slots.reserve(@slots.size)
@@ -365,15 +421,14 @@ pub fn Arena.compact(edit self) -> Moves {
   spec was = @slots
   for old_slot, held in take replace(edit @slots, []) {
     invariant new_slots.size == old_slot and old_ids.size == slots.size
-    invariant slots.size == old_slot - was[..old_slot].count(slot => slot is none)
+    invariant slots.size == old_slot - was[..old_slot].count(slot => slot.value is none)
     invariant every slot, id in old_ids {
       id.slot < old_slot
         and new_slots[id.slot] == slot
-        and was[id.slot] is some(before)
-        and before.stamp == id.stamp
-        and slots[slot] is some(after)
-        and after.stamp == first_stamp + slot
-        and identical(after.value, before.value)
+        and was[id.slot].value is not none
+        and was[id.slot].mark == id.stamp
+        and slots[slot].mark == first_stamp + slot
+        and identical(slots[slot].value, was[id.slot].value)
     }
 
     invariant every j in 0..old_ids.size {
@@ -384,14 +439,14 @@ pub fn Arena.compact(edit self) -> Moves {
       if moved is some(slot) {
         slot < old_ids.size and old_ids[slot].slot == from
       } else {
-        was[from] is none
+        was[from].value is none
       }
     }
 
-    if take held is some(entry) {
+    if held.value is not none {
       new_slots.push(slots.size)
-      old_ids.push(Id { slot: old_slot, stamp: entry.stamp })
-      slots.push(Entry { stamp: first_stamp + slots.size, value: take entry.value })
+      old_ids.push(Id { slot: old_slot, stamp: held.mark })
+      slots.push(Slot { mark: first_stamp + slots.size, value: take held.value })
     } else {
       new_slots.push(none)
     }

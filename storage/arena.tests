@@ -43,3 +43,37 @@ test "values go back under their own ids, and a later one still gets a new id" {
   fourth = names.add("fourth")
   expect fourth.slot == third.slot and fourth != third
 }
+
+fn ids_of(numbers: Arena<Int>) -> List<Id> {
+  var ids = List<Id>()
+  while numbers.first_from(if ids.last() is some(last) { last.slot + 1 } else { 0 }) is some(id) {
+    ids.push(id)
+  }
+
+  ids
+}
+
+type Step = add | remove(u8) | trim
+
+test "an arena reuses its slots latest first, and lists those in use in order" (steps: List<Step>) {
+  var numbers = Arena<Int>.new(), freed = List<Size>(), slot_count = 20
+  var ids: List<Id> = List.filled_by(slot_count, n => numbers.add(n))
+  for step in steps {
+    match step {
+      :add => {
+        id = numbers.add(0)
+        expect id.slot == (freed.pop() else slot_count)
+        slot_count = max(slot_count, id.slot + 1)
+        ids.push(id)
+      }
+      :remove(pick) => if not ids.is_empty() {
+        id = ids.remove(Int(pick) % ids.size)
+        _ = numbers.remove(id)
+        freed.push(id.slot)
+      }
+      :trim => numbers.trim()
+    }
+
+    expect ids_of(numbers) == ids.sorted()
+  }
+}
