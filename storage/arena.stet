@@ -446,7 +446,7 @@ pub fn Arena.compact(edit self) -> Moves {
     if held.value is not none {
       new_slots.push(slots.size)
       old_ids.push(Id { slot: old_slot, stamp: held.mark })
-      slots.push(Slot { mark: first_stamp + slots.size, value: take held.value })
+      slots.push(Slot { mark: stamp_after(first_stamp, slots.size), value: take held.value })
     } else {
       new_slots.push(none)
     }

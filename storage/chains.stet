@@ -316,23 +316,19 @@ pub fn Chains.move_all(edit self, from: Size, to: Size) {
   }
 }
 
-// Gives back the memory for chains and members past these counts, if that's most of it.
+// Gives back unused room, if there's far more than these counts of chains and members could need.
 pub fn Chains.trim(edit self, chain_count: Size, member_count: Size) {
-  proved require every member: Size {
-    if @chain_of(member) is some(chain) { chain < chain_count and member < member_count }
-  }
-
   claim every member: Size { @chain_of(member) == (old self).chain_of(member) }
   claim every chain: Size { @members(chain) == (old self).members(chain) }
   claim @layout() == (old self).layout()
 
   if is_mostly_spare(chain_count, @chains.size) {
-    @chains.truncate(chain_count)
+    @chains.truncate((@chains.find_last_where(chain => chain.size > 0) else -1) + 1)
     @chains.shrink_to_fit()
   }
 
   if is_mostly_spare(member_count, @links.size) {
-    @links.truncate(member_count)
+    @links.truncate((@links.find_last_where(link => link is not none) else -1) + 1)
     @links.shrink_to_fit()
   }
 }
