@@ -1,7 +1,12 @@
 # Notes
 
 ## Open questions about the spec
-None.
+1. Is it acceptable that a few of the smallest operations are more than a tenth slower than before values were boxed and gaps were marked? With whole numbers, each takes up to about 15 ns longer:
+   - Recording a long run of new values takes 1.6 to 2 times as long, and a long run of removed edges 1.2 to 1.4 times. With the undo, each is within a tenth.
+   - Recording a step of one new value takes about 1.2 times as long, and undoing and redoing a step of two about 1.4 times.
+   - Removing nodes that have no edges takes 1.3 to 1.6 times as long, and reusing their slots up to 1.9 times.
+
+   The other designs that were tried were no better: lists of values for each step made short steps 1.6 times as large and as slow, and a tree of bit sets slowed removals as much. test/scale.stet and test/history_scale.stet are within about a tenth.
 
 ## Rules that must always hold
 1. A handle is refused whenever its node or edge isn't in the graph, even after its slot is reused or the graph is compacted or cleared. Only undo, redo and cancel can make a refused handle work again, so in a plain graph it never does.
@@ -15,9 +20,11 @@ None.
 9. No call panics or hangs, whatever handles I give it.
 10. Undo and cancel leave the graph exactly as it was before the step, and redo exactly as it was after: the same handles, values and ends, and every list in the same order.
 11. While a graph has a history, every edit that isn't refused joins the open step, and nothing changes the graph behind the history's back. All of these rules hold with a history too.
-12. Recording, undoing, redoing and cancelling cost time and memory for what the step touched, whatever the size of the graph or the degree of a node. A forgotten step releases its values.
+12. Recording, undoing, redoing and cancelling cost time and memory for what the step touched, whatever the size of the graph, the degree of a node or the size of the values that it didn't touch. A forgotten step releases its values.
 13. After clearing, the graph has no nodes and no edges, and holds no more memory than a new one. Until I remove something, it lists what I add in the order that I add it.
 14. With a history, clearing can be undone, redone and cancelled like any other edit.
+15. Once an addition has been taken back and can't be redone, the memory held is in proportion to what was held before it. The other steps and handles stay as they are.
+16. Getting the first or the next node or edge is quick however many were removed before it, in a graph, a history or a view, apart from stepping over what a view hides.
 
 ## Other rules
 - `nodes()` and `edges()` go in the order that their handles sort. That's the order of adding until a removal frees a slot, which the next addition reuses. Compacting keeps the order, and that of each node's edges.

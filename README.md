@@ -159,9 +159,22 @@ fn main() {
 ```
 
 ## Costs
-A lookup, a graph's counts, and adding, moving, subdividing or removing an edge take constant time (amortized where something is added), however many edges a node has. Removing, merging or splitting a node takes time for each edge that it removes or moves. `nodes`, `edges`, `compact`, `clear` and the filters visit every slot. A view copies nothing of the graph, and keeps at most a bit for each slot. Its counts are counted on each call.
+**A graph.** A lookup, a count, and adding, moving, subdividing or removing an edge take constant time (amortized where something is added), however many edges a node has. Removing, merging or splitting a node takes time for each edge that it removes or moves. Getting the first or the next node or edge takes constant time however many were removed, so you can use a graph as a worklist: taking a million nodes in turn takes about 15 ms (test/worklist.stet). What you remove leaves an empty slot until something reuses it, and `compact` and `clear` visit every slot.
 
-A history keeps a small record for each node or edge that an edit adds, removes or gives a new value, and for each end that it moves, along with any value that went out of the graph. Recording, undoing, redoing and cancelling take time for just those (amortized), whatever the size of the graph or a node's degree. Each edit counts, so a step that sets one value 500 times keeps 500 values. A `clear` moves the graph's contents into the step without copying them, and their memory stays there until the step is forgotten or undone. A forgotten step releases what it kept. Beside a million parallel edges, removing one and undoing that 100,000 times takes about 10 ms (test/history_scale.stet).
+**A view** copies nothing of the graph. It keeps a bit for each slot up to the highest that it hides, for nodes and for edges. Its lists also take time for each hidden thing that they step over, and its counts are counted on each call.
+
+| To make a view | It takes |
+|-|-|
+| `graph.view()`, `reversed()` | Constant time. |
+| `without_nodes`, `without_edges` | Time for each handle, and to make room for the bits up to the highest slot among them, even if there's only one. |
+| `filter_nodes`, `filter_edges` | Time for every slot, empty or not, and one test for each thing that's shown. |
+| Any of those on a view that you go on using | Also the time to copy that view's bits. If you don't use it again, as in `view = view.without_nodes([node])`, they're handed on. |
+
+So making a new view for each node is quadratic, at 64 slots to a step. Hiding each node in a view of its own takes about 0.03 s for 200,000 nodes and 1.6 s for a million, and far longer as JavaScript. Reading a view takes no longer for the number of views that it was stacked on.
+
+**A history** keeps a record of 48 bytes for each node or edge that an edit adds, removes or gives a new value, and for each end that it moves. A value that went out of the graph is kept in an allocation of its own, so a step pays for a value's size only where it keeps one. Recording, undoing, redoing and cancelling take time for just those (amortized), whatever the size of the graph, a node's degree or the other values. Each edit counts, so a step that sets one value 500 times keeps 500 values. A `clear` moves the graph's contents into the step, and their memory stays there until the step is forgotten or undone. A forgotten step releases what it kept. Beside a million parallel edges, removing one and undoing that 100,000 times takes about 10 ms (test/history_scale.stet).
+
+An addition that's taken back leaves no slot behind. Once it can't be redone, because you cancelled it, closed another step or stopped the history, its memory is given back too, unless the graph had grown to no more than about twice its slots. That moves what's left, which is less than what went, and changes no handle or step.
 
 A random graph of a million edges takes about half a second to build, and about 200 MB at the peak of test/scale.stet. The first `stet add` on a machine takes about 70 seconds, since it runs the package's proofs.
 
@@ -179,11 +192,11 @@ A random graph of a million edges takes about half a second to build, and about 
 - No call panics or runs forever, and every list comes to an end. So a program that says `must not panic` and `must terminate` can use the package.
 
 With a history:
-- Undo and cancel leave the graph exactly as it was before the step, and redo exactly as it was after: the same handles, values and ends, and every list in the same order.
+- Undo and cancel leave the graph exactly as it was before the step, and redo exactly as it was after: the same handles, values and ends, and every list in the same order. It also has as many slots as it had then.
 - Only undo, redo and cancel make a refused handle work again, and nothing that you add gets a handle that was issued before. A handle that's refused when you stop the history stays refused.
 - Each edit is refused in the same cases as in a plain graph, and otherwise has the effects and the order that are proved above, and joins the open step. Compacting gives the same graph and the same table. A refused call changes neither the graph nor the steps.
 - `clear` is an edit like any other, so it's undone, redone and cancelled exactly. What you add after it is listed last, as in a plain graph. That order is proved up to the next undo, redo or cancel, and only tested beyond it. Taking the clear back also brings back the old empty slots, which additions then reuse.
-- Starting, stopping and closing a step don't change the graph. Closing, undoing, redoing, cancelling and compacting keep just the steps and labels that the table says, and never more than the limit.
+- Starting, stopping and closing a step don't change the graph, apart from freeing spare memory. Closing, undoing, redoing, cancelling and compacting keep just the steps and labels that the table says, and never more than the limit.
 - The rules above on ends, lists, counts and views still hold after every call, and no call panics or runs forever.
 
 **Where the proofs stop:**
@@ -192,4 +205,4 @@ With a history:
 - Your own code can still panic or hang inside a call, in a filter's test or a value's cleanup.
 - They're checked for the value types that this folder uses, such as Text and Int, and for filters whose answer depends only on what they're given. proved.stet has those that take several calls to state.
 
-**Only tested:** which reason a call gives when it has several, how handles and refusals print, that a filter's test runs just once for each thing that's shown, copies of a graph or a history, that the compiler refuses an edit through a history's `graph`, and values of other types, including ones that can't be copied or have a cleanup. Most tests also run as JavaScript. The costs are only measured, and so is the memory that `clear` or a forgotten step gives back (test/clear_memory.stet checks the first). No rule rests on a check at run time, apart from that limit on handles.
+**Only tested:** which reason a call gives when it has several, how handles and refusals print, that a filter's test runs just once for each thing that's shown, copies of a graph or a history, that the compiler refuses an edit through a history's `graph`, and values of other types, including ones that can't be copied or have a cleanup. Most tests also run as JavaScript. The examples above are run, and the way to translate handles in values is tested. The costs are only measured, and so is the memory that's given back. Scripts in test/ check that for `clear` and for additions that are taken back, and also that listing takes no time for what was removed, and that a step costs nothing for values that it didn't touch. No rule rests on a check at run time, apart from that limit on handles.
