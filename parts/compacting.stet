@@ -47,6 +47,9 @@ pub fn Graph.compact(edit self) -> Compaction {
       result.translates((old self).edges_from(node), @edges_from(moved))
         and result.translates((old self).edges_to(node), @edges_to(moved))
     }
+  } by {
+    renumbering_keeps_order(old @edge_arena, @edge_arena, old @by_source, result, node.id.slot)
+    renumbering_keeps_order(old @edge_arena, @edge_arena, old @by_target, result, node.id.slot)
   }
 
   // The handles sort as they did, so `nodes` and `edges` keep their order too.

@@ -212,6 +212,33 @@ proof fn split_keeps_order<E: Owned>(
   }
 }
 
+// Giving a chain's members their new numbers translates its list of edges.
+proof fn renumbering_keeps_order<E: Owned>(
+  before: Arena<E>,
+  after: Arena<E>,
+  ends: Chains,
+  table: Compaction,
+  chain: Size,
+) {
+  require every slot: Size {
+    ends.chain_of(slot) is none or before.id_at(slot) is not none
+  }
+
+  require every id: Id {
+    if before.has(id) { table.edges.new_id(id) is some(moved) and after.has(moved) }
+  }
+
+  spec slots = ends.members(chain)
+  claim table.translates(
+    edges_in(before, slots),
+    edges_in(after, chains.new_numbers(slots, table.edges)),
+  )
+
+  prove every slot in slots {
+    ends.chain_of(slot) == chain and before.has(before.id_in(slot))
+  }
+}
+
 // Stepping over hidden arrows, and turning the rest, leaves the edges that are shown in order.
 proof fn view_keeps_order<N: Owned, E: Owned>(view: View<N, E>, edges: [Edge]) {
   require every edge in edges { view.graph.has_edge(edge) }
