@@ -47,9 +47,6 @@ proof fn addition_goes_last<E: Owned>(
     edges_in(edges, after.members(chain))
       == edges_in(edges_before, before.members(chain))
         + (if chain == node.id.slot { [added] } else { [] })
-  } by {
-    prove every slot in before.members(chain) { edges.id_in(slot) == edges_before.id_in(slot) }
-    prove edges_in(edges, before.members(chain)) == edges_in(edges_before, before.members(chain))
   }
 }
 
@@ -233,10 +230,6 @@ proof fn renumbering_keeps_order<E: Owned>(
     edges_in(before, slots),
     edges_in(after, chains.new_numbers(slots, table.edges)),
   )
-
-  prove every slot in slots {
-    ends.chain_of(slot) == chain and before.has(before.id_in(slot))
-  }
 }
 
 // Stepping over hidden arrows, and turning the rest, leaves the edges that are shown in order.

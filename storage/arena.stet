@@ -431,6 +431,7 @@ pub fn Arena.compact(edit self) -> Moves {
         and identical(slots[slot].value, was[id.slot].value)
     }
 
+    // The values keep their order.
     invariant every j in 0..old_ids.size {
       every i in 0..j { old_ids[i].slot < old_ids[j].slot }
     }

@@ -75,6 +75,8 @@ pub proof fn split_undoes_join(vacant: [Size], emptied: Size, mark: Int) {
   marks_cross_gaps(earlier, emptied)
   marks_cross_gaps(earlier, emptied - 1)
   marks_cross_gaps(earlier, emptied + 1)
+
+  // The marks give back the very ends that the join found.
   prove start == (mark_of(earlier, emptied - 1) else emptied)
   prove end == (mark_of(earlier, emptied + 1) else emptied)
 }
