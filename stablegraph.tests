@@ -102,3 +102,13 @@ test "the lists of all nodes and edges skip what was removed" {
   expect graph.outgoing(valve) fails :unknown_node(valve)
   expect graph.incoming(valve) fails :unknown_node(valve)
 }
+
+test "additions reuse the slots that were emptied last" {
+  (removed, listed) = each(("be", "aycdxz"), ("eb", "axcdyz"), ("bdc", "azxye"))
+  var graph = Graph<Char, Int>.new()
+  nodes = Map.of("abcde".char_list(), name => (name, graph.add_node(name)))
+  for name in removed.chars { _ = graph.remove_node(nodes[name]) }
+  for name in "xyz".chars { _ = graph.add_node(name) }
+
+  expect graph.nodes().map(node => graph.node(node)) == listed.char_list()
+}

@@ -216,3 +216,114 @@ test "a copy of a history has steps of its own" {
   expect_starting_graph(copied, handles)
   expect history.undo_labels() == ["Delete"] and not history.graph.has_node(handles.b)
 }
+
+fn new_history() -> History<Text, Int> { History.start(Graph.new(), 10) }
+
+test "an undone import can still be redone after another addition is cancelled" {
+  var history = new_history()
+  a = history.add_node("a")
+  history.close_step("First")
+  nodes: List<Node> = List.filled_by(100, n => history.add_node("{n}"))
+  spokes: List<Edge> = List.filled_by(100, n => history.add_edge(a, nodes[n], n))
+  history.close_step("Import")
+  _ = history.undo()
+  x = history.add_node("x")
+  history.cancel_step()
+
+  expect history.redo() == "Import"
+  expect history.graph.nodes().list() == [a] + nodes
+  expect edges(history.graph) == spokes and outgoing(history, a) == spokes
+  for n, edge in spokes {
+    expect history.graph.edge(edge) == n and history.graph.target(edge) == nodes[n]
+    expect history.graph.node(nodes[n]) == "{n}"
+  }
+
+  expect history.graph.node(x) fails :unknown_node(x)
+  expect "{history.add_node("next")}" == "node 102"
+}
+
+test "a split that lists an edge twice, and a merge of its two nodes, are undone in turn" {
+  var graph = Graph<Text, Int>.new()
+  (a, b) = (graph.add_node("a"), graph.add_node("b"))
+  [p, q, r] = [1, 2, 3].map(value => graph.add_edge(a, b, value)) else never
+  var history = History.start(graph, 10)
+
+  n = history.split_node(a, "n", outgoing: [r, p, r])
+  history.close_step("Split")
+  expect outgoing(history, n) == [r, p] and outgoing(history, a) == [q]
+  expect incoming(history, b) == [p, q, r]
+
+  _ = history.merge_nodes(a, n)
+  history.close_step("Merge")
+  expect outgoing(history, a) == [q, r, p] and incoming(history, b) == [p, q, r]
+
+  _ = history.undo()
+  expect outgoing(history, n) == [r, p] and incoming(history, b) == [p, q, r]
+
+  _ = history.undo()
+  expect outgoing(history, a) == [p, q, r] and incoming(history, b) == [p, q, r]
+  expect history.graph.node(n) fails :unknown_node(n)
+}
+
+test "a call with several faults gives the same reason with a history as without" {
+  var graph = Graph<Text, Int>.new()
+  [a, b, c] = ["a", "b", "c"].map(name => graph.add_node(name)) else never
+  (p, q) = (graph.add_edge(a, b, 1), graph.add_edge(b, c, 2))
+  _ = graph.remove_node(c)
+
+  expect graph.merge_nodes(c, c) fails :unknown_node(c)
+  expect graph.set_source(q, c) fails :unknown_edge(q)
+  expect graph.split_node(b, "n", outgoing: [p, q]) fails :not_outgoing(p, b)
+  expect graph.split_node(b, "n", outgoing: [q, p]) fails :unknown_edge(q)
+
+  var history = History.start(copy graph, 10)
+  expect history.merge_nodes(c, c) fails :unknown_node(c)
+  expect history.set_source(q, c) fails :unknown_edge(q)
+  expect history.split_node(b, "n", outgoing: [p, q]) fails :not_outgoing(p, b)
+  expect history.split_node(b, "n", outgoing: [q, p]) fails :unknown_edge(q)
+  expect not history.has_open_edits()
+
+  expect "{graph.add_node("d")}" == "node 3" and "{history.add_node("d")}" == "node 3"
+}
+
+test "a label can be empty, or the same as another" {
+  var history = new_history()
+  for label in ["", "Move", "Move"] {
+    _ = history.add_node("a")
+    history.close_step(label)
+  }
+
+  expect history.undo_labels() == ["Move", "Move", ""]
+  for label in ["Move", "Move", ""] { expect history.undo() == label }
+  expect history.undo() is none and history.redo_labels() == ["", "Move", "Move"]
+}
+
+test "cancelling a clear brings back the empty slots, and not the numbers that were issued since" {
+  var history = new_history()
+  [a, b, c] = ["a", "b", "c"].map(name => history.add_node(name)) else never
+  _ = history.remove_node(a)
+  history.close_step("Draw")
+  history.clear()
+  _ = history.add_node("x")
+  history.cancel_step()
+
+  y = history.add_node("y")
+  expect history.graph.nodes().list() == [y, b, c] and "{y}" == "node 4"
+}
+
+test "an undone addition stays refused in the plain graph, which never issues its handles" {
+  var history = new_history()
+  a = history.add_node("a")
+  history.close_step("First")
+  b = history.add_node("b")
+  p = history.add_edge(a, b, 1)
+  history.close_step("Second")
+  _ = history.undo()
+
+  var graph = history.stop()
+  c = graph.add_node("c")
+  q = graph.add_edge(a, c, 2)
+  expect "{c}" == "node 2" and "{q}" == "edge 1"
+  expect graph.node(b) fails :unknown_node(b)
+  expect graph.edge(p) fails :unknown_edge(p)
+}
