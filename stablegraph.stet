@@ -7,9 +7,10 @@ pub module
 must not panic
 must terminate
 
-part parts/terms, parts/listing, parts/rewiring, parts/compacting, parts/views, parts/view_listing
-part parts/changes, parts/history, parts/history_edits, parts/states
-part parts/lemmas, parts/history_lemmas
+part parts/listing, parts/rewiring, parts/compacting, parts/views, parts/view_listing
+part parts/changes, parts/history, parts/history_edits
+part terms/graphs, terms/views, terms/histories, terms/states
+part lemmas/lists, lemmas/graphs, lemmas/histories
 
 import bitset { BitSet }
 import ./handles

@@ -169,17 +169,3 @@ fn View.orient(self, arrow: Arrow) -> Arrow {
     arrow
   }
 }
-
-// What a view makes of one of the graph's lists.
-
-spec fn View.shown_nodes(self, nodes: [Node]) -> List<Node> {
-  nodes.filter(node => not @hidden_nodes.has(node.id.slot))
-}
-
-pub spec fn View.shown_edges(self, edges: [Edge]) -> List<Edge> {
-  edges.filter(edge => @has_edge(edge))
-}
-
-spec fn View.shown_arrows(self, arrows: [Arrow]) -> List<Arrow> {
-  arrows.filter(arrow => not @hides(arrow)).map(arrow => @orient(arrow))
-}

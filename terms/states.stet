@@ -126,15 +126,6 @@ spec fn State.after(self, change: Change<N, E>) -> State<N, E> {
   }
 }
 
-// Whether a handle is too old for the graph to issue from now on.
-pub spec fn Graph.has_issued_node(self, node: Node) -> Bool {
-  node.id.stamp < @node_arena.next_stamp
-}
-
-pub spec fn Graph.has_issued_edge(self, edge: Edge) -> Bool {
-  edge.id.stamp < @edge_arena.next_stamp
-}
-
 // Whether the graph has issued any handle that the change would bring back.
 spec fn Graph.has_issued(self, change: Change<N, E>) -> Bool {
   match change {

@@ -1,6 +1,55 @@
-// Facts about lists that the proofs of order need. None of this is compiled.
+// Facts about a graph's lists of edges, which the proofs of order need. None of this is compiled.
 
 part of stablegraph
+
+// A chain's list has an edge just when the edge's slot is in that chain, and is still the edge's.
+proof fn edges_in_has<E: Owned>(edges: Arena<E>, ends: Chains, chain: Size, edge: Edge) {
+  claim edges_in(edges, ends.members(chain)).has(edge)
+    == (ends.chain_of(edge.id.slot) == chain and edges.id_in(edge.id.slot) == edge.id)
+
+  prove ends.members(chain).has(edge.id.slot) == (ends.chain_of(edge.id.slot) == chain)
+}
+
+// A node's lists have just the edges that end there.
+proof fn lists_follow_ends<N: Owned, E: Owned>(graph: Graph<N, E>, node: Node) {
+  claim every edge: Edge {
+    graph.edges_from(node).has(edge) == (graph.source_of(edge) == node)
+  } by {
+    edges_in_has(graph.edge_arena, graph.by_source, node.id.slot, edge)
+  }
+
+  claim every edge: Edge {
+    graph.edges_to(node).has(edge) == (graph.target_of(edge) == node)
+  } by {
+    edges_in_has(graph.edge_arena, graph.by_target, node.id.slot, edge)
+  }
+}
+
+// So leaving out another node's edges leaves them as they were.
+proof fn lists_stay_apart<N: Owned, E: Owned>(graph: Graph<N, E>, node: Node, other: Node) {
+  claim node == other
+    or graph.edges_from(node).filter(edge => not graph.edges_from(other).has(edge))
+      == graph.edges_from(node)
+  claim node == other
+    or graph.edges_to(node).filter(edge => not graph.edges_to(other).has(edge))
+      == graph.edges_to(node)
+
+  lists_follow_ends(graph, node)
+  lists_follow_ends(graph, other)
+  if node != other {
+    has_none_of(graph.edges_from(node), graph.edges_from(other))
+    has_none_of(graph.edges_to(node), graph.edges_to(other))
+  }
+}
+
+// A node's lists have no edge twice.
+proof fn lists_have_no_repeats<N: Owned, E: Owned>(graph: Graph<N, E>, node: Node) {
+  claim without_repeats(graph.edges_from(node)) == graph.edges_from(node)
+  claim without_repeats(graph.edges_to(node)) == graph.edges_to(node)
+
+  has_no_repeats(graph.edges_from(node))
+  has_no_repeats(graph.edges_to(node))
+}
 
 // Leaving slots out of a chain leaves their edges out of its list, if the others stay as they were.
 proof fn edges_in_filtered<E: Owned>(
@@ -19,17 +68,6 @@ proof fn edges_in_filtered<E: Owned>(
   }
 
   claim edges_in(after, slots.filter(keeps_slot)) == edges_in(before, slots).filter(keeps_edge)
-}
-
-// Two filters in a row are the same as one that makes both tests.
-proof fn filtered_twice<T: Exact>(
-  items: [T],
-  first: fn(T) -> Bool,
-  second: fn(T) -> Bool,
-  both: fn(T) -> Bool,
-) {
-  require every item in items { both(item) == (first(item) and second(item)) }
-  claim identical(items.filter(first).filter(second), items.filter(both))
 }
 
 // Putting a new edge's slot at the end of a node's chain does the same to the lists of edges.
@@ -146,13 +184,7 @@ proof fn move_keeps_order<E: Owned>(
     )
   }
 
-  edges_in_has(edges, before.members(chain), moved)
-}
-
-// A list has an edge just when its chain has the edge's slot.
-proof fn edges_in_has<E: Owned>(edges: Arena<E>, slots: [Size], edge: Edge) {
-  require edges.has(edge.id)
-  claim edges_in(edges, slots).has(edge) == slots.has(edge.id.slot)
+  edges_in_has(edges, before, chain, moved)
 }
 
 // One step of a split.

@@ -38,6 +38,17 @@ pub spec fn Graph.edges_to(self, node: Node) -> List<Edge> {
   if @has_node(node) { edges_in(@edge_arena, @by_target.members(node.id.slot)) } else { [] }
 }
 
+// Whether a handle is too old for the graph to issue from now on. The package's own claims don't
+// need these two. They're for users' claims, which can't look inside a handle.
+
+pub spec fn Graph.has_issued_node(self, node: Node) -> Bool {
+  node.id.stamp < @node_arena.next_stamp
+}
+
+pub spec fn Graph.has_issued_edge(self, edge: Edge) -> Bool {
+  edge.id.stamp < @edge_arena.next_stamp
+}
+
 // Whether a handle is refused, and is too old for the graph to issue from now on.
 pub spec fn Graph.has_retired_node(self, node: Node) -> Bool { @node_arena.has_retired(node.id) }
 pub spec fn Graph.has_retired_edge(self, edge: Edge) -> Bool { @edge_arena.has_retired(edge.id) }

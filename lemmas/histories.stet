@@ -188,66 +188,3 @@ proof fn gives_another_target<N: Owned, E: Owned>(
     )
   }
 }
-
-// A node's lists have just the edges that end there.
-proof fn lists_follow_ends<N: Owned, E: Owned>(graph: Graph<N, E>, node: Node) {
-  claim every edge: Edge {
-    graph.edges_from(node).has(edge) == (graph.source_of(edge) == node)
-  } by {
-    edges_in_chain(graph.edge_arena, graph.by_source, node.id.slot, edge)
-  }
-
-  claim every edge: Edge {
-    graph.edges_to(node).has(edge) == (graph.target_of(edge) == node)
-  } by {
-    edges_in_chain(graph.edge_arena, graph.by_target, node.id.slot, edge)
-  }
-}
-
-proof fn edges_in_chain<E: Owned>(edges: Arena<E>, ends: Chains, chain: Size, edge: Edge) {
-  require every slot: Size { ends.chain_of(slot) is none or edges.id_at(slot) is not none }
-  claim edges_in(edges, ends.members(chain)).has(edge)
-    == (edges.has(edge.id) and ends.chain_of(edge.id.slot) == chain)
-
-  prove every slot in ends.members(chain) { ends.chain_of(slot) == chain }
-  prove every slot in ends.members(chain) { edges.has(edges.id_in(slot)) }
-  prove ends.members(chain).has(edge.id.slot) == (ends.chain_of(edge.id.slot) == chain)
-}
-
-// So leaving out another node's edges leaves them as they were.
-proof fn lists_stay_apart<N: Owned, E: Owned>(graph: Graph<N, E>, node: Node, other: Node) {
-  claim node == other
-    or graph.edges_from(node).filter(edge => not graph.edges_from(other).has(edge))
-      == graph.edges_from(node)
-  claim node == other
-    or graph.edges_to(node).filter(edge => not graph.edges_to(other).has(edge))
-      == graph.edges_to(node)
-
-  lists_follow_ends(graph, node)
-  lists_follow_ends(graph, other)
-  if node != other {
-    has_none_of(graph.edges_from(node), graph.edges_from(other))
-    has_none_of(graph.edges_to(node), graph.edges_to(other))
-  }
-}
-
-proof fn has_none_of(edges: [Edge], others: [Edge]) {
-  require every edge: Edge { not (edges.has(edge) and others.has(edge)) }
-  claim edges.filter(edge => not others.has(edge)) == edges
-}
-
-// A node's lists have no edge twice.
-proof fn lists_have_no_repeats<N: Owned, E: Owned>(graph: Graph<N, E>, node: Node) {
-  claim without_repeats(graph.edges_from(node)) == graph.edges_from(node)
-  claim without_repeats(graph.edges_to(node)) == graph.edges_to(node)
-
-  has_no_repeats(graph.edges_from(node))
-  has_no_repeats(graph.edges_to(node))
-}
-
-proof fn has_no_repeats(edges: [Edge]) {
-  require edges.all_distinct(edge => edge)
-  claim without_repeats(edges) == edges
-
-  if edges.size > 0 { has_no_repeats(edges[..edges.size - 1]) }
-}
