@@ -9,7 +9,7 @@ must terminate
 
 part parts/listing, parts/rewiring, parts/compacting, parts/views, parts/view_listing
 part parts/changes, parts/history, parts/history_edits
-part terms/graphs, terms/views, terms/histories, terms/states
+part terms/graphs, terms/edits, terms/views, terms/histories, terms/states
 part lemmas/lists, lemmas/graphs, lemmas/histories
 
 import bitset { BitSet }
@@ -109,8 +109,7 @@ pub fn Graph.in_degree(self, node: Node) -> Size fails Refused {
 }
 
 pub fn Graph.add_node(edit self, take value: N) -> Node {
-  claim @adds_node(old self, result, value) and @keeps_every_edge(old self)
-  claim every node: Node { @keeps_lists(old self, node) }
+  claim @adds_bare_node(old self, result, value)
 
   Node { id: @node_arena.add(value) }
 }
@@ -121,23 +120,7 @@ pub fn Graph.add_edge(edit self, source: Node, target: Node, take value: E) -> E
   claim if fails reason { @blames_stale_node(reason, [source, target]) }
   claim if fails { identical(self, old self) }
   claim if succeeds {
-    not (old self).has_edge(result)
-      and identical(@edge_value(result), some(value))
-      and @runs(result, source, target)
-      and @edge_count() == (old self).edge_count() + 1
-      and every other: Edge { other == result or @keeps_edge(old self, other) }
-  }
-
-  claim @keeps_every_node(old self)
-
-  // It goes last at both of its ends.
-  claim if succeeds {
-    every node: Node {
-      @edges_from(node)
-          == (old self).edges_from(node) + (if node == source { [result] } else { [] })
-        and @edges_to(node)
-          == (old self).edges_to(node) + (if node == target { [result] } else { [] })
-    }
+    @adds_edge(old self, Arrow { edge: result, source, target }, value)
   } by {
     addition_goes_last(old @edge_arena, @edge_arena, old @by_source, @by_source, result, source)
     addition_goes_last(old @edge_arena, @edge_arena, old @by_target, @by_target, result, target)
@@ -156,15 +139,7 @@ pub fn Graph.remove_edge(edit self, edge: Edge) -> E fails Refused {
   claim fails == not (old self).has_edge(edge)
   claim if fails { fails :unknown_edge(edge) }
   claim if fails { identical(self, old self) }
-  claim if succeeds {
-    identical(some(result), (old self).edge_value(edge))
-      and @has_retired_edge(edge)
-      and @edge_count() == (old self).edge_count() - 1
-  }
-
-  claim every other: Edge { other == edge or @keeps_edge(old self, other) }
-  claim @keeps_every_node(old self)
-  claim if succeeds { @keeps_order_of_rest(old self) } by {
+  claim if succeeds { @removes_edge(old self, edge, result) } by {
     removal_keeps_order(old self, self, edge)
   }
 
@@ -179,22 +154,7 @@ pub fn Graph.remove_node(edit self, node: Node) -> N fails Refused {
   claim fails == not (old self).has_node(node)
   claim if fails { fails :unknown_node(node) }
   claim if fails { identical(self, old self) }
-  claim if succeeds {
-    identical(some(result), (old self).node_value(node))
-      and @has_retired_node(node)
-      and @node_count() == (old self).node_count() - 1
-  }
-
-  claim every other: Node { other == node or @keeps_node(old self, other) }
-  claim every edge: Edge {
-    if (old self).touches(edge, node) {
-      @has_retired_edge(edge)
-    } else {
-      @keeps_edge(old self, edge)
-    }
-  }
-
-  claim @keeps_order_of_rest(old self)
+  claim if succeeds { @removes_node(old self, node, result) }
 
   @check_node(node)
   while @any_edge_at(node) is some(edge) {

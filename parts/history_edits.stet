@@ -1,11 +1,11 @@
-// The edits of a graph that has a history. Each does what the Graph's method of that name does, and
-// joins the open step unless it's refused, even if it changes nothing.
+// The edits of a graph that has a history. Each claims the same term of terms/edits.stet as the
+// Graph's method of that name. The claims on History add that it joins the open step, even if it
+// changes nothing, and that a refusal changes nothing.
 
 part of stablegraph
 
 pub fn History.add_node(edit self, take value: N) -> Node {
-  claim @graph.adds_node(old @graph, result, value) and @graph.keeps_every_edge(old @graph)
-  claim every node: Node { @graph.keeps_lists(old @graph, node) }
+  claim @graph.adds_bare_node(old @graph, result, value)
 
   node = @graph.add_node(value)
   prove @graph.state().goes_to(:remove_node(node), (old @graph).state())
@@ -18,23 +18,7 @@ pub fn History.add_edge(edit self, source: Node, target: Node, take value: E) ->
   claim succeeds == ((old @graph).has_node(source) and (old @graph).has_node(target))
   claim if fails reason { @graph.blames_stale_node(reason, [source, target]) }
   claim if succeeds {
-    not (old @graph).has_edge(result)
-      and identical(@graph.edge_value(result), some(value))
-      and @graph.runs(result, source, target)
-      and @graph.edge_count() == (old @graph).edge_count() + 1
-      and every other: Edge { other == result or @graph.keeps_edge(old @graph, other) }
-  }
-
-  claim @graph.keeps_every_node(old @graph)
-
-  // It goes last at both of its ends.
-  claim if succeeds {
-    every node: Node {
-      @graph.edges_from(node)
-          == (old @graph).edges_from(node) + (if node == source { [result] } else { [] })
-        and @graph.edges_to(node)
-          == (old @graph).edges_to(node) + (if node == target { [result] } else { [] })
-    }
+    @graph.adds_edge(old @graph, Arrow { edge: result, source, target }, value)
   }
 
   spec given = value
@@ -74,15 +58,7 @@ pub fn History.set_edge_value(edit self, edge: Edge, take value: E) fails Refuse
 pub fn History.remove_edge(edit self, edge: Edge) -> E fails Refused {
   claim fails == not (old @graph).has_edge(edge)
   claim if fails { fails :unknown_edge(edge) }
-  claim if succeeds {
-    identical(some(result), (old @graph).edge_value(edge))
-      and @graph.has_retired_edge(edge)
-      and @graph.edge_count() == (old @graph).edge_count() - 1
-  }
-
-  claim every other: Edge { other == edge or @graph.keeps_edge(old @graph, other) }
-  claim @graph.keeps_every_node(old @graph)
-  claim if succeeds { @graph.keeps_order_of_rest(old @graph) }
+  claim if succeeds { @graph.removes_edge(old @graph, edge, result) }
 
   @graph.check_edge(edge)
   source = @graph.by_source.place_of(edge.id.slot)
@@ -96,24 +72,8 @@ pub fn History.remove_edge(edit self, edge: Edge) -> E fails Refused {
 
 pub fn History.set_source(edit self, edge: Edge, source: Node) fails Refused {
   claim succeeds == ((old @graph).has_edge(edge) and (old @graph).has_node(source))
-  claim if fails reason {
-    @graph.blames_stale_edge(reason, [edge]) or @graph.blames_stale_node(reason, [source])
-  }
-
-  claim if succeeds {
-    @graph.source_of(edge) == source and @graph.target_of(edge) == (old @graph).target_of(edge)
-  }
-
-  claim every other: Edge { other == edge or @graph.keeps_edge(old @graph, other) }
-  claim @graph.keeps_every_node(old @graph) and @graph.keeps_edge_values(old @graph)
-
-  claim every node: Node { @graph.edges_to(node) == (old @graph).edges_to(node) }
-  claim if succeeds {
-    every node: Node {
-      @graph.edges_from(node)
-        == list_after_move((old @graph).edges_from(node), edge, node == source)
-    }
-  }
+  claim if fails reason { @graph.blames_move(reason, edge, source) }
+  claim if succeeds { @graph.sets_source(old @graph, edge, source) }
 
   @graph.check_edge(edge)
   place = @graph.by_source.place_of(edge.id.slot)
@@ -124,23 +84,8 @@ pub fn History.set_source(edit self, edge: Edge, source: Node) fails Refused {
 
 pub fn History.set_target(edit self, edge: Edge, target: Node) fails Refused {
   claim succeeds == ((old @graph).has_edge(edge) and (old @graph).has_node(target))
-  claim if fails reason {
-    @graph.blames_stale_edge(reason, [edge]) or @graph.blames_stale_node(reason, [target])
-  }
-
-  claim if succeeds {
-    @graph.target_of(edge) == target and @graph.source_of(edge) == (old @graph).source_of(edge)
-  }
-
-  claim every other: Edge { other == edge or @graph.keeps_edge(old @graph, other) }
-  claim @graph.keeps_every_node(old @graph) and @graph.keeps_edge_values(old @graph)
-
-  claim every node: Node { @graph.edges_from(node) == (old @graph).edges_from(node) }
-  claim if succeeds {
-    every node: Node {
-      @graph.edges_to(node) == list_after_move((old @graph).edges_to(node), edge, node == target)
-    }
-  }
+  claim if fails reason { @graph.blames_move(reason, edge, target) }
+  claim if succeeds { @graph.sets_target(old @graph, edge, target) }
 
   @graph.check_edge(edge)
   place = @graph.by_target.place_of(edge.id.slot)
@@ -162,22 +107,7 @@ pub fn History.clear(edit self) {
 pub fn History.remove_node(edit self, node: Node) -> N fails Refused {
   claim fails == not (old @graph).has_node(node)
   claim if fails { fails :unknown_node(node) }
-  claim if succeeds {
-    identical(some(result), (old @graph).node_value(node))
-      and @graph.has_retired_node(node)
-      and @graph.node_count() == (old @graph).node_count() - 1
-  }
-
-  claim every other: Node { other == node or @graph.keeps_node(old @graph, other) }
-  claim every edge: Edge {
-    if (old @graph).touches(edge, node) {
-      @graph.has_retired_edge(edge)
-    } else {
-      @graph.keeps_edge(old @graph, edge)
-    }
-  }
-
-  claim @graph.keeps_order_of_rest(old @graph)
+  claim if succeeds { @graph.removes_node(old @graph, node, result) }
 
   @graph.check_node(node)
   while @graph.any_edge_at(node) is some(edge) {
@@ -199,40 +129,9 @@ pub fn History.remove_node(edit self, node: Node) -> N fails Refused {
 }
 
 pub fn History.merge_nodes(edit self, kept: Node, absorbed: Node) -> N fails Refused {
-  claim succeeds
-    == ((old @graph).has_node(kept) and (old @graph).has_node(absorbed) and kept != absorbed)
-  claim if fails reason {
-    @graph.blames_stale_node(reason, [kept, absorbed])
-      or (reason == :merge_with_itself(kept) and kept == absorbed)
-  }
-
-  claim if succeeds {
-    identical(some(result), (old @graph).node_value(absorbed))
-      and @graph.has_retired_node(absorbed)
-      and @graph.node_count() == (old @graph).node_count() - 1
-  }
-
-  claim if succeeds {
-    every edge: Edge {
-      source = (old @graph).source_of(edge)
-      target = (old @graph).target_of(edge)
-      @graph.source_of(edge) == (if source == absorbed { some(kept) } else { source })
-        and @graph.target_of(edge) == (if target == absorbed { some(kept) } else { target })
-    }
-  }
-
-  claim every other: Node { other == absorbed or @graph.keeps_node(old @graph, other) }
-  claim @graph.keeps_edge_values(old @graph)
-
-  // The absorbed node's edges go last, in their old order.
-  claim if succeeds {
-    @graph.edges_from(kept) == (old @graph).edges_from(kept) + (old @graph).edges_from(absorbed)
-      and @graph.edges_to(kept) == (old @graph).edges_to(kept) + (old @graph).edges_to(absorbed)
-  }
-
-  claim every other: Node {
-    other == kept or other == absorbed or @graph.keeps_lists(old @graph, other)
-  }
+  claim succeeds == (old @graph).can_merge(kept, absorbed)
+  claim if fails reason { @graph.blames_merge(reason, kept, absorbed) }
+  claim if succeeds { @graph.merges_nodes(old @graph, kept, absorbed, result) }
 
   @graph.check_merge(kept, absorbed)
   proof lists_have_no_repeats(@graph, absorbed)
@@ -283,49 +182,10 @@ pub fn History.split_node(
   outgoing: [Edge] = [],
   incoming: [Edge] = [],
 ) -> Node fails Refused {
-  claim succeeds
-    == ((old @graph).has_node(node)
-      and outgoing.all(edge => (old @graph).source_of(edge) == node)
-      and incoming.all(edge => (old @graph).target_of(edge) == node))
-  claim if fails reason {
-    @graph.blames_stale_node(reason, [node])
-      or @graph.blames_stale_edge(reason, outgoing + incoming)
-      or (reason is :not_outgoing(edge, at)
-        and at == node
-        and outgoing.has(edge)
-        and @graph.source_of(edge) != node)
-      or (reason is :not_incoming(edge, at)
-        and at == node
-        and incoming.has(edge)
-        and @graph.target_of(edge) != node)
-  }
-
-  claim if succeeds { @graph.adds_node(old @graph, result, value) }
+  claim succeeds == (old @graph).can_split(node, outgoing, incoming)
+  claim if fails reason { @graph.blames_split(reason, node, outgoing, incoming) }
   claim if succeeds {
-    every edge: Edge {
-      @graph.source_of(edge)
-          == (if outgoing.has(edge) { some(result) } else { (old @graph).source_of(edge) })
-        and @graph.target_of(edge)
-          == (if incoming.has(edge) { some(result) } else { (old @graph).target_of(edge) })
-    }
-  }
-
-  claim @graph.keeps_edge_values(old @graph)
-
-  // The edges that move come in the order given, and the rest keep theirs.
-  claim if succeeds {
-    @graph.edges_from(result) == without_repeats(outgoing)
-      and @graph.edges_to(result) == without_repeats(incoming)
-  }
-
-  claim if succeeds {
-    every other: Node {
-      other == result
-        or (@graph.edges_from(other)
-            == (old @graph).edges_from(other).filter(edge => not outgoing.has(edge))
-          and @graph.edges_to(other)
-            == (old @graph).edges_to(other).filter(edge => not incoming.has(edge)))
-    }
+    @graph.splits_node(old @graph, result, value, outgoing, incoming)
   }
 
   @graph.check_split(node, outgoing, incoming)
@@ -352,35 +212,7 @@ pub fn History.subdivide_edge(
   claim succeeds == (old @graph).has_edge(edge)
   claim if fails { fails :unknown_edge(edge) }
   claim if succeeds {
-    @graph.adds_node(old @graph, result.middle, node_value)
-      and @graph.source_of(edge) == (old @graph).source_of(edge)
-      and @graph.target_of(edge) == result.middle
-      and identical(@graph.edge_value(edge), (old @graph).edge_value(edge))
-  }
-
-  claim if succeeds {
-    not (old @graph).has_edge(result.second_half)
-      and @graph.source_of(result.second_half) == result.middle
-      and @graph.target_of(result.second_half) == (old @graph).target_of(edge)
-      and identical(@graph.edge_value(result.second_half), some(edge_value))
-      and @graph.edge_count() == (old @graph).edge_count() + 1
-  }
-
-  claim if succeeds {
-    every other: Edge {
-      other == edge or other == result.second_half or @graph.keeps_edge(old @graph, other)
-    }
-  }
-
-  // The first half keeps its place at the source, and the second goes last at the target.
-  claim if succeeds {
-    every node: Node {
-      node == result.middle
-        or (@graph.edges_from(node) == (old @graph).edges_from(node)
-          and @graph.edges_to(node)
-            == (old @graph).edges_to(node).filter(other => other != edge)
-              + (if (old @graph).target_of(edge) == node { [result.second_half] } else { [] }))
-    }
+    @graph.subdivides_edge(old @graph, edge, result, node_value, edge_value)
   }
 
   target = @graph.target(edge)
@@ -393,9 +225,7 @@ pub fn History.subdivide_edge(
 fn History.remove_bare_node(edit self, node: Node) -> N {
   require @graph.has_node(node) and @graph.any_edge_at(node) is none
   claim @extends_open_step(old self) and @has_open_edits()
-  claim identical(some(result), (old @graph).node_value(node))
-  claim @graph.has_retired_node(node) and @graph.node_count() == (old @graph).node_count() - 1
-  claim every other: Node { other == node or @graph.keeps_node(old @graph, other) }
+  claim @graph.drops_node(old @graph, node, result)
   claim every other: Node { @graph.keeps_lists(old @graph, other) }
   claim @graph.keeps_every_edge(old @graph)
 

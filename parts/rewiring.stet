@@ -5,24 +5,9 @@ part of stablegraph
 // Makes an edge leave from another node.
 pub fn Graph.set_source(edit self, edge: Edge, source: Node) fails Refused {
   claim succeeds == ((old self).has_edge(edge) and (old self).has_node(source))
-  claim if fails reason {
-    @blames_stale_edge(reason, [edge]) or @blames_stale_node(reason, [source])
-  }
-
+  claim if fails reason { @blames_move(reason, edge, source) }
   claim if fails { identical(self, old self) }
-  claim if succeeds {
-    @source_of(edge) == source and @target_of(edge) == (old self).target_of(edge)
-  }
-
-  claim every other: Edge { other == edge or @keeps_edge(old self, other) }
-  claim @keeps_every_node(old self) and @keeps_edge_values(old self)
-
-  claim every node: Node { @edges_to(node) == (old self).edges_to(node) }
-  claim if succeeds {
-    every node: Node {
-      @edges_from(node) == list_after_move((old self).edges_from(node), edge, node == source)
-    }
-  } by {
+  claim if succeeds { @sets_source(old self, edge, source) } by {
     move_keeps_order(@edge_arena, old @by_source, @by_source, edge, source.id.slot)
   }
 
@@ -34,24 +19,9 @@ pub fn Graph.set_source(edit self, edge: Edge, source: Node) fails Refused {
 // Makes an edge arrive at another node.
 pub fn Graph.set_target(edit self, edge: Edge, target: Node) fails Refused {
   claim succeeds == ((old self).has_edge(edge) and (old self).has_node(target))
-  claim if fails reason {
-    @blames_stale_edge(reason, [edge]) or @blames_stale_node(reason, [target])
-  }
-
+  claim if fails reason { @blames_move(reason, edge, target) }
   claim if fails { identical(self, old self) }
-  claim if succeeds {
-    @target_of(edge) == target and @source_of(edge) == (old self).source_of(edge)
-  }
-
-  claim every other: Edge { other == edge or @keeps_edge(old self, other) }
-  claim @keeps_every_node(old self) and @keeps_edge_values(old self)
-
-  claim every node: Node { @edges_from(node) == (old self).edges_from(node) }
-  claim if succeeds {
-    every node: Node {
-      @edges_to(node) == list_after_move((old self).edges_to(node), edge, node == target)
-    }
-  } by {
+  claim if succeeds { @sets_target(old self, edge, target) } by {
     move_keeps_order(@edge_arena, old @by_target, @by_target, edge, target.id.slot)
   }
 
@@ -63,41 +33,10 @@ pub fn Graph.set_target(edit self, edge: Edge, target: Node) fails Refused {
 // Moves every edge of `absorbed` to `kept`, then removes `absorbed` and returns its value. Edges
 // between the two become loops.
 pub fn Graph.merge_nodes(edit self, kept: Node, absorbed: Node) -> N fails Refused {
-  claim succeeds
-    == ((old self).has_node(kept) and (old self).has_node(absorbed) and kept != absorbed)
-  claim if fails reason {
-    @blames_stale_node(reason, [kept, absorbed])
-      or (reason == :merge_with_itself(kept) and kept == absorbed)
-  }
-
+  claim succeeds == (old self).can_merge(kept, absorbed)
+  claim if fails reason { @blames_merge(reason, kept, absorbed) }
   claim if fails { identical(self, old self) }
-  claim if succeeds {
-    identical(some(result), (old self).node_value(absorbed))
-      and @has_retired_node(absorbed)
-      and @node_count() == (old self).node_count() - 1
-  }
-
-  claim if succeeds {
-    every edge: Edge {
-      source = (old self).source_of(edge)
-      target = (old self).target_of(edge)
-      @source_of(edge) == (if source == absorbed { some(kept) } else { source })
-        and @target_of(edge) == (if target == absorbed { some(kept) } else { target })
-    }
-  }
-
-  claim every other: Node { other == absorbed or @keeps_node(old self, other) }
-  claim @keeps_edge_values(old self)
-
-  // The absorbed node's edges go last, in their old order.
-  claim if succeeds {
-    @edges_from(kept) == (old self).edges_from(kept) + (old self).edges_from(absorbed)
-      and @edges_to(kept) == (old self).edges_to(kept) + (old self).edges_to(absorbed)
-  }
-
-  claim every other: Node {
-    other == kept or other == absorbed or @keeps_lists(old self, other)
-  }
+  claim if succeeds { @merges_nodes(old self, kept, absorbed, result) }
 
   @check_merge(kept, absorbed)
   @by_source.move_all(absorbed.id.slot, kept.id.slot)
@@ -123,50 +62,10 @@ pub fn Graph.split_node(
   outgoing: [Edge] = [],
   incoming: [Edge] = [],
 ) -> Node fails Refused {
-  claim succeeds
-    == ((old self).has_node(node)
-      and outgoing.all(edge => (old self).source_of(edge) == node)
-      and incoming.all(edge => (old self).target_of(edge) == node))
-  claim if fails reason {
-    @blames_stale_node(reason, [node])
-      or @blames_stale_edge(reason, outgoing + incoming)
-      or (reason is :not_outgoing(edge, at)
-        and at == node
-        and outgoing.has(edge)
-        and @source_of(edge) != node)
-      or (reason is :not_incoming(edge, at)
-        and at == node
-        and incoming.has(edge)
-        and @target_of(edge) != node)
-  }
-
+  claim succeeds == (old self).can_split(node, outgoing, incoming)
+  claim if fails reason { @blames_split(reason, node, outgoing, incoming) }
   claim if fails { identical(self, old self) }
-  claim if succeeds { @adds_node(old self, result, value) }
-  claim if succeeds {
-    every edge: Edge {
-      @source_of(edge)
-          == (if outgoing.has(edge) { some(result) } else { (old self).source_of(edge) })
-        and @target_of(edge)
-          == (if incoming.has(edge) { some(result) } else { (old self).target_of(edge) })
-    }
-  }
-
-  claim @keeps_edge_values(old self)
-
-  // The edges that move come in the order given, and the rest keep theirs.
-  claim if succeeds {
-    @edges_from(result) == without_repeats(outgoing)
-      and @edges_to(result) == without_repeats(incoming)
-  }
-
-  claim if succeeds {
-    every other: Node {
-      other == result
-        or (@edges_from(other)
-            == (old self).edges_from(other).filter(edge => not outgoing.has(edge))
-          and @edges_to(other) == (old self).edges_to(other).filter(edge => not incoming.has(edge)))
-    }
-  }
+  claim if succeeds { @splits_node(old self, result, value, outgoing, incoming) }
 
   @check_split(node, outgoing, incoming)
   added = @add_node(value)
@@ -245,35 +144,7 @@ pub fn Graph.subdivide_edge(
   claim if fails { fails :unknown_edge(edge) }
   claim if fails { identical(self, old self) }
   claim if succeeds {
-    @adds_node(old self, result.middle, node_value)
-      and @source_of(edge) == (old self).source_of(edge)
-      and @target_of(edge) == result.middle
-      and identical(@edge_value(edge), (old self).edge_value(edge))
-  }
-
-  claim if succeeds {
-    not (old self).has_edge(result.second_half)
-      and @source_of(result.second_half) == result.middle
-      and @target_of(result.second_half) == (old self).target_of(edge)
-      and identical(@edge_value(result.second_half), some(edge_value))
-      and @edge_count() == (old self).edge_count() + 1
-  }
-
-  claim if succeeds {
-    every other: Edge {
-      other == edge or other == result.second_half or @keeps_edge(old self, other)
-    }
-  }
-
-  // The first half keeps its place at the source, and the second goes last at the target.
-  claim if succeeds {
-    every node: Node {
-      node == result.middle
-        or (@edges_from(node) == (old self).edges_from(node)
-          and @edges_to(node)
-            == (old self).edges_to(node).filter(other => other != edge)
-              + (if (old self).target_of(edge) == node { [result.second_half] } else { [] }))
-    }
+    @subdivides_edge(old self, edge, result, node_value, edge_value)
   }
 
   target = @target(edge)

@@ -122,6 +122,14 @@ pub spec fn Graph.adds_node(self, before: Graph<N, E>, added: Node, value: N) ->
     and every other: Node { other == added or @keeps_node(before, other) }
 }
 
+// Whether the nodes are as they were, apart from one with this value that's gone for good.
+pub spec fn Graph.drops_node(self, before: Graph<N, E>, dropped: Node, value: N) -> Bool {
+  identical(some(value), before.node_value(dropped))
+    and @has_retired_node(dropped)
+    and @node_count() == before.node_count() - 1
+    and every other: Node { other == dropped or @keeps_node(before, other) }
+}
+
 pub spec fn Graph.keeps_every_edge(self, before: Graph<N, E>) -> Bool {
   @edge_count() == before.edge_count() and every edge: Edge { @keeps_edge(before, edge) }
 }
