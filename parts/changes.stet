@@ -75,7 +75,10 @@ inline fn Graph.apply(edit self, edit change: Change<N, E>) {
     :remove_node(node) => change = :restore_node(boxed(node.id, @node_arena.remove(node.id)))
     :restore_edge(removed, source, target) =>
       change = :remove_edge(@put_edge_back(removed, source, target))
-    :remove_edge(edge) => change = @take_edge_out(edge)
+    :remove_edge(edge) => {
+      (value, source, target) = @take_edge_out(edge)
+      change = :restore_edge(boxed(edge.id, value), source, target)
+    }
     :set_node_value(node, value) =>
       change = :set_node_value(node, @node_arena.exchange(node.id, value))
     :set_edge_value(edge, value) =>
@@ -119,21 +122,30 @@ fn Graph.put_edge_back(
   Edge { id }
 }
 
-inline fn Graph.take_edge_out(edit self, edge: Edge) -> Change<N, E> {
+// Removes an edge, and returns its value and the places that its source and its target left.
+inline fn Graph.take_edge_out(edit self, edge: Edge) -> (E, Place, Place) {
   require @has_edge(edge)
+  claim @removes_edge(old self, edge, result.0) by { removal_keeps_order(old self, self, edge) }
   claim identical(@state(), (old self).state().after(:remove_edge(edge)))
-  claim @state().goes_to(result, (old self).state())
-  claim @has_issued(result) and @remembers_issued(old self)
+  claim @remembers_issued(old self)
+
+  // Restoring that value at those places takes the removal back.
+  claim every removed: Box<Removed<E>> {
+    if removed.stamp == edge.id.stamp and identical(removed.item, result.0) {
+      @state().goes_to(:restore_edge(removed, result.1, result.2), (old self).state())
+    }
+  } by {
+    removed_edge_goes_back(old self, self, edge, removed)
+  }
 
   source = @by_source.place_of(edge.id.slot)
   target = @by_target.place_of(edge.id.slot)
   @by_source.remove(edge.id.slot)
   @by_target.remove(edge.id.slot)
-  removed = boxed(edge.id, @edge_arena.remove(edge.id))
+  value = @edge_arena.remove(edge.id)
   proof chains.layout_after_drop(old @by_source, @by_source, edge.id.slot)
   proof chains.layout_after_drop(old @by_target, @by_target, edge.id.slot)
-  proof removed_edge_goes_back(old self, self, edge, removed)
-  :restore_edge(removed, source, target)
+  (value, source, target)
 }
 
 // Refills an empty graph with what `take_contents` returned.

@@ -55,18 +55,15 @@ pub fn History.set_edge_value(edit self, edge: Edge, take value: E) fails Refuse
   @open.push(:set_edge_value(edge, @graph.edge_arena.exchange(edge.id, Box.of(value))))
 }
 
-pub fn History.remove_edge(edit self, edge: Edge) -> E fails Refused {
+// Being inline lets the compiler leave out the copy of the value, if the caller drops it.
+pub inline fn History.remove_edge(edit self, edge: Edge) -> E fails Refused {
   claim fails == not (old @graph).has_edge(edge)
   claim if fails { fails :unknown_edge(edge) }
   claim if succeeds { @graph.removes_edge(old @graph, edge, result) }
 
   @graph.check_edge(edge)
-  source = @graph.by_source.place_of(edge.id.slot)
-  target = @graph.by_target.place_of(edge.id.slot)
-  value = @graph.remove_edge(edge)
-  removed = boxed(edge.id, value)
-  proof removed_edge_goes_back(old @graph, @graph, edge, removed)
-  @open.push(:restore_edge(removed, source, target))
+  (value, source, target) = @graph.take_edge_out(edge)
+  @open.push(:restore_edge(boxed(edge.id, value), source, target))
   value
 }
 
