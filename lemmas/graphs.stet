@@ -10,45 +10,35 @@ proof fn edges_in_has<E: Owned>(edges: Arena<E>, ends: Chains, chain: Size, edge
   prove ends.members(chain).has(edge.id.slot) == (ends.chain_of(edge.id.slot) == chain)
 }
 
-// A node's lists have just the edges that end there.
-proof fn lists_follow_ends<N: Owned, E: Owned>(graph: Graph<N, E>, node: Node) {
+// A node's list has just the edges that end there.
+proof fn lists_follow_ends<N: Owned, E: Owned>(graph: Graph<N, E>, side: Side, node: Node) {
   claim every edge: Edge {
-    graph.edges_from(node).has(edge) == (graph.source_of(edge) == node)
+    graph.edges_at(side, node).has(edge) == (graph.end_of(side, edge) == node)
   } by {
-    edges_in_has(graph.edge_arena, graph.by_source, node.id.slot, edge)
-  }
-
-  claim every edge: Edge {
-    graph.edges_to(node).has(edge) == (graph.target_of(edge) == node)
-  } by {
-    edges_in_has(graph.edge_arena, graph.by_target, node.id.slot, edge)
+    edges_in_has(graph.edge_arena, graph.chains_at(side), node.id.slot, edge)
   }
 }
 
-// So leaving out another node's edges leaves them as they were.
-proof fn lists_stay_apart<N: Owned, E: Owned>(graph: Graph<N, E>, node: Node, other: Node) {
-  claim node == other
-    or graph.edges_from(node).filter(edge => not graph.edges_from(other).has(edge))
-      == graph.edges_from(node)
-  claim node == other
-    or graph.edges_to(node).filter(edge => not graph.edges_to(other).has(edge))
-      == graph.edges_to(node)
-
-  lists_follow_ends(graph, node)
-  lists_follow_ends(graph, other)
-  if node != other {
-    has_none_of(graph.edges_from(node), graph.edges_from(other))
-    has_none_of(graph.edges_to(node), graph.edges_to(other))
+// So leaving out one node's edges empties its own list, and leaves every other as it was.
+proof fn lists_stay_apart<N: Owned, E: Owned>(graph: Graph<N, E>, side: Side, node: Node) {
+  spec edges = graph.edges_at(side, node)
+  claim edges.filter(edge => not edges.has(edge)) == []
+  claim every other: Node {
+    if other != node {
+      graph.edges_at(side, other).filter(edge => not edges.has(edge)) == graph.edges_at(side, other)
+    }
+  } by {
+    lists_follow_ends(graph, side, node)
+    lists_follow_ends(graph, side, other)
+    if other != node { has_none_of(graph.edges_at(side, other), edges) }
   }
 }
 
-// A node's lists have no edge twice.
-proof fn lists_have_no_repeats<N: Owned, E: Owned>(graph: Graph<N, E>, node: Node) {
-  claim without_repeats(graph.edges_from(node)) == graph.edges_from(node)
-  claim without_repeats(graph.edges_to(node)) == graph.edges_to(node)
+// A node's list has no edge twice.
+proof fn lists_have_no_repeats<N: Owned, E: Owned>(graph: Graph<N, E>, side: Side, node: Node) {
+  claim without_repeats(graph.edges_at(side, node)) == graph.edges_at(side, node)
 
-  has_no_repeats(graph.edges_from(node))
-  has_no_repeats(graph.edges_to(node))
+  has_no_repeats(graph.edges_at(side, node))
 }
 
 // Leaving slots out of a chain leaves their edges out of its list, if the others stay as they were.

@@ -75,7 +75,7 @@ pub fn History.set_source(edit self, edge: Edge, source: Node) fails Refused {
   @graph.check_edge(edge)
   place = @graph.by_source.place_of(edge.id.slot)
   @graph.set_source(edge, source)
-  proof moved_source_goes_back(old @graph, @graph, edge, source)
+  proof moved_end_goes_back(old @graph, @graph, :source, edge, source)
   @open.push(:move_source(edge, place))
 }
 
@@ -87,7 +87,7 @@ pub fn History.set_target(edit self, edge: Edge, target: Node) fails Refused {
   @graph.check_edge(edge)
   place = @graph.by_target.place_of(edge.id.slot)
   @graph.set_target(edge, target)
-  proof moved_target_goes_back(old @graph, @graph, edge, target)
+  proof moved_end_goes_back(old @graph, @graph, :target, edge, target)
   @open.push(:move_target(edge, place))
 }
 
@@ -131,45 +131,9 @@ pub fn History.merge_nodes(edit self, kept: Node, absorbed: Node) -> N fails Ref
   claim if succeeds { @graph.merges_nodes(old @graph, kept, absorbed, result) }
 
   @graph.check_merge(kept, absorbed)
-  proof lists_have_no_repeats(@graph, absorbed)
-  proof lists_follow_ends(@graph, absorbed)
-  outgoing = edges_of(@graph.outgoing(absorbed))
-  incoming = edges_of(@graph.incoming(absorbed))
-  prove outgoing == @graph.edges_from(absorbed) and incoming == @graph.edges_to(absorbed)
-
-  prove every other: Node {
-    other == absorbed
-      or (@graph.edges_from(other).filter(edge => not outgoing.has(edge))
-          == @graph.edges_from(other)
-        and @graph.edges_to(other).filter(edge => not incoming.has(edge)) == @graph.edges_to(other))
-  } by {
-    lists_stay_apart(@graph, other, absorbed)
-  }
-
-  prove every edge in outgoing { @graph.has_edge(edge) and @graph.source_of(edge) == absorbed }
-  prove every edge in incoming { @graph.has_edge(edge) and @graph.target_of(edge) == absorbed }
-
-  spec before = @graph
-  @set_sources(outgoing, kept)
-  prove @graph.gives_sources(before, outgoing, kept)
-  prove @graph.edges_from(absorbed) == []
-  prove @graph.has_node(kept)
-  prove every edge in incoming { @graph.has_edge(edge) and @graph.target_of(edge) == absorbed }
-
-  spec between = @graph
-  @set_targets(incoming, kept)
-  prove @graph.gives_targets(between, incoming, kept)
-  prove @graph.edges_from(absorbed) == [] and @graph.edges_to(absorbed) == []
-  prove @graph.has_node(absorbed)
-  prove @graph.by_source.members(absorbed.id.slot) == []
-  prove @graph.by_target.members(absorbed.id.slot) == []
+  @move_all_ends(:source, absorbed, kept)
+  @move_all_ends(:target, absorbed, kept)
   @remove_bare_node(absorbed)
-}
-
-fn edges_of<N: Owned, E: Owned>(arrows: Arrows<N, E>) -> List<Edge> {
-  claim result == arrows.remaining_edges()
-
-  arrows.map(arrow => arrow.edge)
 }
 
 pub fn History.split_node(
@@ -186,17 +150,9 @@ pub fn History.split_node(
   }
 
   @graph.check_split(node, outgoing, incoming)
-  prove every edge in outgoing { @graph.has_edge(edge) and @graph.source_of(edge) == node }
-  prove every edge in incoming { @graph.has_edge(edge) and @graph.target_of(edge) == node }
-
   added = @add_node(value)
-  prove added != node and @graph.has_node(added)
-  prove every edge in outgoing { @graph.has_edge(edge) and @graph.source_of(edge) == node }
-  prove every edge in incoming { @graph.has_edge(edge) and @graph.target_of(edge) == node }
-  prove @graph.edges_from(added) == [] and @graph.edges_to(added) == []
-
-  @set_sources(outgoing, added)
-  @set_targets(incoming, added)
+  @set_ends(:source, outgoing, added)
+  @set_ends(:target, incoming, added)
   added
 }
 
@@ -233,57 +189,57 @@ fn History.remove_bare_node(edit self, node: Node) -> N {
 
 // The next two state what they need in an `if`. With a `proved require`, a program that says `must
 // not panic` couldn't use their claims to prove the guards of their callers.
+// They're inline so that the side is chosen when the program is built.
 
-fn History.set_sources(edit self, edges: [Edge], source: Node) fails Refused {
-  spec can_move = (old @graph).has_node(source) and every edge in edges {
-    (old @graph).has_edge(edge) and (old @graph).source_of(edge) != source
+// Moves every end on one side of a node to another node, in their order.
+inline fn History.move_all_ends(edit self, side: Side, from: Node, to: Node) fails Refused {
+  claim if (old @graph).can_merge(to, from) {
+    succeeds and @graph.gives_all_ends(old @graph, side, from, to)
   }
 
-  claim if can_move { succeeds and @graph.gives_sources(old @graph, edges, source) }
   claim @extends_open_step(old self)
-  claim @graph.keeps_every_node(old @graph) and @graph.keeps_edge_values(old @graph)
-  claim every edge: Edge { @graph.target_of(edge) == (old @graph).target_of(edge) }
-  claim every node: Node { @graph.edges_to(node) == (old @graph).edges_to(node) }
+
+  // Moving the ends in this node's list moves each of its ends once, and no other node's.
+  proof lists_follow_ends(@graph, side, from)
+  proof lists_have_no_repeats(@graph, side, from)
+  proof lists_stay_apart(@graph, side, from)
+
+  edges = edges_of(if side is :source { @graph.outgoing(from) } else { @graph.incoming(from) })
+  @set_ends(side, edges, to)
+}
+
+// Moves one end of each of these edges to a node, in turn.
+inline fn History.set_ends(edit self, side: Side, edges: [Edge], node: Node) fails Refused {
+  spec can_move = (old @graph).has_node(node) and every edge in edges {
+    (old @graph).has_edge(edge) and (old @graph).end_of(side, edge) != node
+  }
+
+  claim if can_move {
+    succeeds and @graph.gives_ends(old @graph, side, edges, node)
+  }
+
+  claim @extends_open_step(old self) and @graph.changes_only(old @graph, side)
 
   for done, edge in edges {
-    invariant @extends_open_step(old self)
-    invariant if can_move { @graph.gives_sources(old @graph, edges[..done], source) }
+    invariant @extends_open_step(old self) and @graph.changes_only(old @graph, side)
+    invariant if can_move { @graph.gives_ends(old @graph, side, edges[..done], node) }
 
     spec between = @graph
-    @set_source(edge, source)
+    if side is :source { @set_source(edge, node) } else { @set_target(edge, node) }
+
+    // The invariant now holds with this edge too.
     prove if can_move {
-      @graph.gives_sources(old @graph, edges[..done] + [edge], source)
+      @graph.gives_ends(old @graph, side, edges[..done] + [edge], node)
     } by {
-      gives_another_source(old @graph, between, @graph, edges[..done], edge, source)
+      gives_another_end(old @graph, between, @graph, side, edges[..done], edge, node)
     }
 
     prove edges[..done + 1] == edges[..done] + [edge]
   }
 }
 
-fn History.set_targets(edit self, edges: [Edge], target: Node) fails Refused {
-  spec can_move = (old @graph).has_node(target) and every edge in edges {
-    (old @graph).has_edge(edge) and (old @graph).target_of(edge) != target
-  }
+fn edges_of<N: Owned, E: Owned>(arrows: Arrows<N, E>) -> List<Edge> {
+  claim result == arrows.remaining_edges()
 
-  claim if can_move { succeeds and @graph.gives_targets(old @graph, edges, target) }
-  claim @extends_open_step(old self)
-  claim @graph.keeps_every_node(old @graph) and @graph.keeps_edge_values(old @graph)
-  claim every edge: Edge { @graph.source_of(edge) == (old @graph).source_of(edge) }
-  claim every node: Node { @graph.edges_from(node) == (old @graph).edges_from(node) }
-
-  for done, edge in edges {
-    invariant @extends_open_step(old self)
-    invariant if can_move { @graph.gives_targets(old @graph, edges[..done], target) }
-
-    spec between = @graph
-    @set_target(edge, target)
-    prove if can_move {
-      @graph.gives_targets(old @graph, edges[..done] + [edge], target)
-    } by {
-      gives_another_target(old @graph, between, @graph, edges[..done], edge, target)
-    }
-
-    prove edges[..done + 1] == edges[..done] + [edge]
-  }
+  arrows.map(arrow => arrow.edge)
 }

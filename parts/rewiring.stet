@@ -2,6 +2,9 @@
 
 part of stablegraph
 
+// Which end of an edge is meant, where the two are treated alike.
+type Side = source | target
+
 // Makes an edge leave from another node.
 pub fn Graph.set_source(edit self, edge: Edge, source: Node) fails Refused {
   claim succeeds == ((old self).has_edge(edge) and (old self).has_node(source))

@@ -49,29 +49,23 @@ pub spec fn Graph.blames_move(self, reason: Refused, edge: Edge, node: Node) -> 
 }
 
 pub spec fn Graph.sets_source(self, before: Graph<N, E>, edge: Edge, source: Node) -> Bool {
-  @source_of(edge) == source
-    and @target_of(edge) == before.target_of(edge)
-    and @moves_only(before, edge)
-    and every node: Node {
-      @edges_from(node) == list_after_move(before.edges_from(node), edge, node == source)
-        and @edges_to(node) == before.edges_to(node)
-    }
+  @sets_end(before, :source, edge, source)
 }
 
 pub spec fn Graph.sets_target(self, before: Graph<N, E>, edge: Edge, target: Node) -> Bool {
-  @target_of(edge) == target
-    and @source_of(edge) == before.source_of(edge)
-    and @moves_only(before, edge)
-    and every node: Node {
-      @edges_to(node) == list_after_move(before.edges_to(node), edge, node == target)
-        and @edges_from(node) == before.edges_from(node)
-    }
+  @sets_end(before, :target, edge, target)
 }
 
-spec fn Graph.moves_only(self, before: Graph<N, E>, edge: Edge) -> Bool {
-  @keeps_every_node(before)
+spec fn Graph.sets_end(self, before: Graph<N, E>, side: Side, edge: Edge, node: Node) -> Bool {
+  @end_of(side, edge) == node
+    and @end_of(side.other(), edge) == before.end_of(side.other(), edge)
+    and @keeps_every_node(before)
     and @keeps_edge_values(before)
-    and every other: Edge { other == edge or @keeps_edge(before, other) }
+    and (every other: Edge { other == edge or @keeps_edge(before, other) })
+    and every at: Node {
+      @edges_at(side, at) == list_after_move(before.edges_at(side, at), edge, at == node)
+        and @edges_at(side.other(), at) == before.edges_at(side.other(), at)
+    }
 }
 
 pub spec fn Graph.can_merge(self, kept: Node, absorbed: Node) -> Bool {

@@ -38,6 +38,24 @@ pub spec fn Graph.edges_to(self, node: Node) -> List<Edge> {
   if @has_node(node) { edges_in(@edge_arena, @by_target.members(node.id.slot)) } else { [] }
 }
 
+// The same terms for either side, so that a fact about both is only stated once.
+
+spec fn Side.other(self) -> Side {
+  if self is :source { :target } else { :source }
+}
+
+spec fn Graph.end_of(self, side: Side, edge: Edge) -> Node? {
+  if side is :source { @source_of(edge) } else { @target_of(edge) }
+}
+
+spec fn Graph.edges_at(self, side: Side, node: Node) -> List<Edge> {
+  if side is :source { @edges_from(node) } else { @edges_to(node) }
+}
+
+spec fn Graph.chains_at(self, side: Side) -> Chains {
+  if side is :source { @by_source } else { @by_target }
+}
+
 // Whether a handle is too old for the graph to issue from now on. The package's own claims don't
 // need these two. They're for users' claims, which can't look inside a handle.
 
