@@ -1,6 +1,8 @@
 // Keeps values in reusable slots, and names each by an id that's never issued twice.
 
-import ./gaps { mark_of, marks_cross_gaps, split_undoes_join }
+part moves, stock
+
+import ./gap_model { mark_of, marks_cross_gaps, split_undoes_join }
 import ./room { is_mostly_spare }
 
 // Every id gets a stamp of its own. One counter serves the whole arena, and not one for each slot,
@@ -10,7 +12,7 @@ pub type Id { pub readonly slot: Size, pub readonly stamp: Int }
 Id is Equal, Ordered
 
 // The mark of a slot that's in use is its id's stamp. That of an empty slot leads across the gap
-// that it's in, as gaps.stet explains.
+// that it's in, as gap_model.stet explains.
 type Slot<T: Owned> { mark: Int, value: T? }
 
 pub type Arena<T: Owned> {
@@ -276,185 +278,3 @@ pub spec fn Arena.is_full(self) -> Bool { @vacant.size == 0 }
 
 // Whether an id names nothing, and is too old to be issued from now on.
 pub spec fn Arena.has_retired(self, id: Id) -> Bool { id.stamp < @next_stamp and not @has(id) }
-
-// How many slots there could ever be.
-pub spec fn slot_limit() -> Int { (1 << 56) + 1 }
-
-type Entry<T: Owned> { stamp: Int, value: T }
-
-// What an arena holds, and the order in which it will fill its empty slots. It covers every slot
-// that there could be, so it's the same whether or not the arena has grown to have one.
-pub spec data Stock<T: Owned> { entries: List<Entry<T>?>, free: List<Int> }
-
-pub spec fn Arena.stock(self) -> Stock<T> {
-  opaque
-
-  claim every slot: Size { result.id_at(slot) == @id_at(slot) }
-  claim every id: Id {
-    result.fills_next(id) == (id.slot == (@vacant.last() else @slots.size))
-  }
-
-  Stock {
-    entries: range_list(0, slot_limit()).map(slot => @entry_at(slot)),
-    free: @vacant.reversed() + range_list(@slots.size, slot_limit()),
-  }
-}
-
-spec fn Arena.entry_at(self, slot: Int) -> Entry<T>? {
-  held = try @slots.get(slot)
-  Entry { stamp: held.mark, value: try held.value }
-}
-
-pub spec fn Stock.empty() -> Stock<T> {
-  Stock { entries: range_list(0, slot_limit()).map(_ => none), free: range_list(0, slot_limit()) }
-}
-
-pub spec fn Stock.id_at(self, slot: Size) -> Id? {
-  Id { slot, stamp: (try (try @entries.get(slot))).stamp }
-}
-
-pub spec fn Stock.has(self, id: Id) -> Bool { @id_at(id.slot) == id }
-pub spec fn Stock.fills_next(self, id: Id) -> Bool { @free.get(0) == id.slot }
-
-// The id that a stamp makes with the slot that's filled next.
-pub spec fn Stock.next_id(self, stamp: Int) -> Id {
-  Id { slot: Size.of(@free.get(0) else 0) else 0, stamp }
-}
-
-pub spec fn Stock.with_value(self, id: Id, value: T) -> Stock<T> {
-  Stock { ..self, entries: @entries_with(id.slot, Entry { stamp: id.stamp, value }) }
-}
-
-pub spec fn Stock.with_added(self, id: Id, value: T) -> Stock<T> {
-  Stock { ..@with_value(id, value), free: @free[min(1, @free.size)..] }
-}
-
-pub spec fn Stock.without(self, id: Id) -> Stock<T> {
-  Stock { entries: @entries_with(id.slot, none), free: [id.slot] + @free }
-}
-
-spec fn Stock.entries_with(self, slot: Size, entry: Entry<T>?) -> List<Entry<T>?> {
-  if slot < @entries.size { @entries.with_item_at(slot, entry) } else { @entries }
-}
-
-// Whether adding this value to the other stock gives this one, and removing it gives that one back.
-pub spec fn Stock.adds(self, other: Stock<T>, id: Id, value: T) -> Bool {
-  opaque
-
-  other.fills_next(id)
-    and identical(self, other.with_added(id, value))
-    and identical(other, @without(id))
-}
-
-// Arenas with the same stock have the same ids and values, in the same order, and as many slots.
-pub proof fn same_stock<T: Owned>(a: Arena<T>, b: Arena<T>) {
-  require identical(a.stock(), b.stock())
-  claim every slot: Size { a.id_at(slot) == b.id_at(slot) }
-  claim every id: Id { identical(a.get(id), b.get(id)) }
-  claim a.size() == b.size() and a.ids_from(0) == b.ids_from(0)
-  claim a.slot_count() == b.slot_count()
-
-  same_ids_from(a, b, 0)
-}
-
-proof fn same_ids_from<T: Owned>(a: Arena<T>, b: Arena<T>, start: Size) {
-  require every slot: Size { a.id_at(slot) == b.id_at(slot) }
-  decreases slot_limit() - start
-  claim a.ids_from(start) == b.ids_from(start)
-
-  if start < max(a.slots.size, b.slots.size) { same_ids_from(a, b, start + 1) }
-}
-
-// Where `compact` put each value.
-pub type Moves {
-  // The id that each value had, by its new slot.
-  pub readonly old_ids: List<Id>,
-  // The slot that each value has now, by its old one.
-  new_slots: List<Size?>,
-  first_stamp: Int,
-}
-  // The two lists are each other's inverse.
-  claim every slot, id in @old_ids { id.slot < @new_slots.size and @new_slots[id.slot] == slot }
-  claim every old_slot, moved in @new_slots {
-    if moved is some(slot) { slot < @old_ids.size and @old_ids[slot].slot == old_slot }
-  }
-  claim @first_stamp + @old_ids.size <= Int.max_value()
-
-pub fn Moves.new_slot(self, old_slot: Size) -> Size? { try @new_slots.get(old_slot) }
-
-pub fn Moves.new_id(self, id: Id) -> Id? {
-  slot = try @new_slot(id.slot)
-  if @old_ids[slot] == id { Id { slot, stamp: @first_stamp + slot } } else { none }
-}
-
-// Moves the values into the first slots, in the same order, and frees the rest. Every value gets a
-// new id, even if it didn't move.
-pub fn Arena.compact(edit self) -> Moves {
-  claim @size() == (old self).size() and @slot_count() == @size() and result.old_ids.size == @size()
-  claim @next_stamp >= old @next_stamp
-  claim every id: Id { (result.new_id(id) is not none) == (old self).has(id) }
-  claim every id: Id {
-    if result.new_id(id) is some(moved) { identical(@get(moved), (old self).get(id)) }
-  }
-
-  claim every slot: Size {
-    (result.new_slot(slot) is none) == ((old self).id_at(slot) is none)
-  }
-
-  claim every slot, id in result.old_ids {
-    @id_at(slot) is some(moved) and moved == result.new_id(id) and moved.stamp >= old @next_stamp
-  }
-
-  claim every j in 0..result.old_ids.size {
-    every i in 0..j { result.old_ids[i].slot < result.old_ids[j].slot }
-  }
-
-  size = @size()
-  first_stamp = @next_stamp
-  @next_stamp = stamp_after(first_stamp, size)
-
-  var slots = List<Slot<T>>(), old_ids = List<Id>(), new_slots = List<Size?>()
-  slots.reserve(size)
-  old_ids.reserve(size)
-  new_slots.reserve(@slots.size)
-
-  spec was = @slots
-  for old_slot, held in take replace(edit @slots, []) {
-    invariant new_slots.size == old_slot and old_ids.size == slots.size
-    invariant slots.size == old_slot - was[..old_slot].count(slot => slot.value is none)
-    invariant every slot, id in old_ids {
-      id.slot < old_slot
-        and new_slots[id.slot] == slot
-        and was[id.slot].value is not none
-        and was[id.slot].mark == id.stamp
-        and slots[slot].mark == first_stamp + slot
-        and identical(slots[slot].value, was[id.slot].value)
-    }
-
-    // The values keep their order.
-    invariant every j in 0..old_ids.size {
-      every i in 0..j { old_ids[i].slot < old_ids[j].slot }
-    }
-
-    invariant every from, moved in new_slots {
-      if moved is some(slot) {
-        slot < old_ids.size and old_ids[slot].slot == from
-      } else {
-        was[from].value is none
-      }
-    }
-
-    if held.value is not none {
-      new_slots.push(slots.size)
-      old_ids.push(Id { slot: old_slot, stamp: held.mark })
-      slots.push(Slot { mark: stamp_after(first_stamp, slots.size), value: take held.value })
-    } else {
-      new_slots.push(none)
-    }
-  }
-
-  @slots = slots
-  @vacant = []
-  @room = 0
-  Moves { old_ids, new_slots, first_stamp }
-}
