@@ -1,6 +1,6 @@
 // Keeps values in reusable slots, and names each by an id that's never issued twice.
 
-part moves, stock
+part slot, gaps, moves, stock
 
 import ./gap_model { mark_of, marks_cross_gaps, split_undoes_join }
 import ./room { is_mostly_spare }
@@ -11,10 +11,6 @@ pub type Id { pub readonly slot: Size, pub readonly stamp: Int }
 
 Id is Equal, Ordered
 
-// The mark of a slot that's in use is its id's stamp. That of an empty slot leads across the gap
-// that it's in, as gap_model.stet explains.
-type Slot<T: Owned> { mark: Int, value: T? }
-
 pub type Arena<T: Owned> {
   slots: List<Slot<T>>,
   vacant: List<Size>,
@@ -23,7 +19,7 @@ pub type Arena<T: Owned> {
   room: Size = 0,
 }
   claim every slot in @slots {
-    if slot.value is none { 0 <= slot.mark < @slots.size } else { slot.mark < @next_stamp }
+    if slot.value is none { 0 <= slot.mark() < @slots.size } else { slot.stamp() < @next_stamp }
   }
   // The vacant list has just the empty slots, and has none twice.
   claim every slot in @vacant { slot < @slots.size and @slots[slot].value is none }
@@ -50,12 +46,7 @@ pub fn Arena.slot_count(self) -> Size { @slots.size }
 
 pub fn Arena.id_at(self, slot: Size) -> Id? {
   held = try @slots.get(slot)
-  if held.value is none { none } else { Id { slot, stamp: held.mark } }
-}
-
-fn empty_mark<T: Owned>(slots: [Slot<T>], slot: Int) -> Int? {
-  held = try slots.get(slot)
-  if held.value is none { held.mark } else { none }
+  if held.value is none { none } else { Id { slot, stamp: held.stamp() } }
 }
 
 spec fn has_right_marks<T: Owned>(slots: [Slot<T>], vacant: [Size]) -> Bool {
@@ -100,11 +91,11 @@ pub inline fn Arena.first_from(self, start: Size) -> Id? {
   }
 
   held = try @slots.get(start)
-  if held.value is not none { return Id { slot: start, stamp: held.mark } }
+  if held.value is not none { return Id { slot: start, stamp: held.stamp() } }
 
   proof marks_cross_gaps(@vacant, start)
-  proof skips_empty_slots(self, start, held.mark + 1)
-  @id_at(held.mark + 1)
+  proof skips_empty_slots(self, start, held.mark() + 1)
+  @id_at(held.mark() + 1)
 }
 
 proof fn skips_empty_slots<T: Owned>(arena: Arena<T>, start: Size, end: Size) {
@@ -119,8 +110,9 @@ pub fn Arena.has(self, id: Id) -> Bool { @id_at(id.slot) == id }
 
 pub fn Arena.get(self, id: Id) -> edit T? {
   edit slot = try @slots.get(id.slot)
+  if slot.value is none or slot.stamp() != id.stamp { return none }
   edit value = try slot.value
-  if slot.mark == id.stamp { value } else { none }
+  value
 }
 
 pub fn Arena.add(edit self, take value: T) -> Id {
@@ -157,22 +149,9 @@ inline fn Arena.fill(edit self, stamp: Int, take value: T) -> Id {
   claim result.slot == ((old @vacant).last() else old @slots.size) and result.stamp == stamp
   claim @stock().adds((old self).stock(), result, value)
 
-  if @vacant.pop() is some(slot) {
-    // This splits the slot's gap. The marks beside the slot are still as they were before it went.
-    mark = @slots[slot].mark
-    proof split_undoes_join(old @vacant, slot, mark)
-    if mark != slot {
-      start = min(mark, slot)
-      end = @slots[start].mark
-      @slots[start].mark = slot - 1
-      @slots[end].mark = slot + 1
-    }
+  if not @vacant.is_empty() { return @reuse_and_split_gap(stamp, value) }
 
-    @slots[slot] = Slot { mark: stamp, value }
-    return Id { slot, stamp }
-  }
-
-  @slots.push(Slot { mark: stamp, value })
+  @slots.push(Slot.used(stamp, value))
   Id { slot: @slots.size - 1, stamp }
 }
 
@@ -187,28 +166,12 @@ pub fn Arena.remove(edit self, id: Id) -> T {
   claim @is_unchanged_apart_from(old self, id.slot)
   claim (old self).stock().adds(@stock(), id, result)
 
-  value = @slots[id.slot].value.take() else never
-  if @vacant.is_empty() and id.slot == @slots.size - 1 {
-    // The next value gets this slot's number either way.
-    @room = max(@room, @slots.size)
-    _ = @slots.pop()
-  } else {
-    proof marks_cross_gaps(@vacant, id.slot - 1)
-    proof marks_cross_gaps(@vacant, id.slot + 1)
+  if not @vacant.is_empty() or id.slot != @slots.size - 1 { return @empty_and_join_gaps(id) }
 
-    // This joins the slot to any gap on either side.
-    start = empty_mark(@slots, id.slot - 1) else id.slot
-    end = empty_mark(@slots, id.slot + 1) else id.slot
-    @slots[id.slot].mark = start
-    if start != end {
-      @slots[end].mark = start
-      @slots[start].mark = end
-    }
-
-    @vacant.push(id.slot)
-  }
-
-  value
+  // This slot isn't kept, since the next value gets its number either way.
+  @room = max(@room, @slots.size)
+  var last = @slots.pop() else never
+  last.value.take() else never
 }
 
 pub fn Arena.needs_trim(self) -> Bool { is_mostly_spare(@slots.size, @room) }

@@ -1,8 +1,5 @@
-// What the marks in an arena's empty slots say, and why they're right. None of this is compiled.
-//
-// A gap is a run of empty slots with a used one, or none, on each side. The mark at each end of a
-// gap is the other end, so a search crosses it in one step, and a removal joins two gaps in one.
-// Slots are reused latest first, so reusing one only has to take back the latest join.
+// What the marks of gaps.stet should be, given the order in which slots were emptied, and why they
+// lead across each gap. None of this is compiled.
 
 // The mark in a slot once these have been emptied in turn, or none if it isn't one of them.
 pub spec fn mark_of(vacant: [Size], slot: Int) -> Int? {

@@ -63,8 +63,8 @@ pub fn Arena.compact(edit self) -> Moves {
       id.slot < old_slot
         and new_slots[id.slot] == slot
         and was[id.slot].value is not none
-        and was[id.slot].mark == id.stamp
-        and slots[slot].mark == first_stamp + slot
+        and was[id.slot].stamp() == id.stamp
+        and slots[slot].stamp() == first_stamp + slot
         and identical(slots[slot].value, was[id.slot].value)
     }
 
@@ -83,8 +83,9 @@ pub fn Arena.compact(edit self) -> Moves {
 
     if held.value is not none {
       new_slots.push(slots.size)
-      old_ids.push(Id { slot: old_slot, stamp: held.mark })
-      slots.push(Slot { mark: stamp_after(first_stamp, slots.size), value: take held.value })
+      old_ids.push(Id { slot: old_slot, stamp: held.stamp() })
+      value = take held.value else never
+      slots.push(Slot.used(stamp_after(first_stamp, slots.size), value))
     } else {
       new_slots.push(none)
     }

@@ -26,9 +26,11 @@ pub spec fn Arena.stock(self) -> Stock<T> {
   }
 }
 
+// If this called `Slot.stamp`, which is ordinary code, a program that says `must not panic`
+// couldn't prove a history's guards.
 spec fn Arena.entry_at(self, slot: Int) -> Entry<T>? {
   held = try @slots.get(slot)
-  Entry { stamp: held.mark, value: try held.value }
+  Entry { stamp: held.stamp_or_mark, value: try held.value }
 }
 
 pub spec fn Stock.empty() -> Stock<T> {
