@@ -8,7 +8,7 @@ must not panic
 must terminate
 
 part parts/listing, parts/rewiring, parts/compacting, parts/views, parts/view_listing
-part parts/changes, parts/history, parts/history_edits
+part parts/changes, parts/history, parts/history_edits, parts/memory
 part terms/graphs, terms/edits, terms/views, terms/histories, terms/states
 part lemmas/lists, lemmas/graphs, lemmas/histories
 
@@ -16,7 +16,7 @@ import bitset { BitSet }
 import ./handles
 import ./storage/arena { Arena, Id, Moves, Removed, Stock }
 import ./storage/chains { Chains, Layout, Place, Walk }
-import ./storage/room { is_mostly_spare }
+import ./storage/high_water { HighWater }
 
 pub type Node = handles.Node
 pub type Edge = handles.Edge

@@ -1,4 +1,4 @@
-// Giving back the memory of what was removed.
+// Packing a graph together after removals, which replaces every handle.
 
 part of stablegraph
 
@@ -84,16 +84,4 @@ pub fn Graph.compact(edit self) -> Compaction {
   @by_source = @by_source.renumbered(nodes, edges)
   @by_target = @by_target.renumbered(nodes, edges)
   Compaction { nodes, edges }
-}
-
-// Gives back the memory of additions that were taken back, without changing any handle. Undo leaves
-// that for later, since a redo would need the room again.
-fn Graph.trim(edit self) {
-  claim @is_same_as(old self)
-
-  if not @node_arena.needs_trim() and not @edge_arena.needs_trim() { return }
-  @node_arena.trim()
-  @edge_arena.trim()
-  @by_source.trim(@node_arena.slot_count(), @edge_arena.slot_count())
-  @by_target.trim(@node_arena.slot_count(), @edge_arena.slot_count())
 }

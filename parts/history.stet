@@ -14,8 +14,7 @@ pub type History<N: Owned + Copy, E: Owned + Copy> {
   // The steps that can be undone, and those that can be redone. Each has its nearest step last.
   done: Deque<Step<N, E>>,
   undone: List<Step<N, E>>,
-  // The most steps that `done` has had since it was last shrunk, as noted when some are forgotten.
-  done_room: Int = 0,
+  done_high_water: HighWater = HighWater.new(),
   // The graph as it was before the open step's edits.
   pub readonly settled: ProofOnly<State<N, E>>,
 }
@@ -67,10 +66,10 @@ pub fn History.start(take graph: Graph<N, E>, max_steps: StepLimit) -> History<N
 
 // Forgets the history, and returns the graph as it is, with the open step's edits.
 pub fn History.stop(take self) -> Graph<N, E> {
-  claim result.is_same_as(@graph)
+  claim result.is_same_but_for_spare_memory(@graph)
 
   var graph = take @graph
-  graph.trim()
+  graph.free_spare_memory()
   graph
 }
 
@@ -93,7 +92,7 @@ pub fn History.redo_labels(self) -> List<Text> {
 // Makes the open step's edits the next step to undo. That forgets all that could be redone, and the
 // oldest step if there are now too many. With no edits, it does nothing.
 pub fn History.close_step(edit self, take label: Text) {
-  claim @graph.is_same_as(old @graph) and not @has_open_edits()
+  claim @graph.is_same_but_for_spare_memory(old @graph) and not @has_open_edits()
   claim if not (old self).has_open_edits() { identical(self, old self) }
   claim if (old self).has_open_edits() {
     steps = (old self).past() + [Transition { label, before: old @settled, after: @graph.state() }]
@@ -108,28 +107,13 @@ pub fn History.close_step(edit self, take label: Text) {
   if @done.size > @max_steps { @done.pop_front() }
 }
 
-// Forgets all that could be redone, and gives back the room that a redo would have needed.
-fn History.forget_undone(edit self) {
-  claim @undone.size == 0 and @graph.is_same_as(old @graph)
-  claim identical(@done.items(), (old @done).items()) and identical(@open, old @open)
-  claim identical(@settled, old @settled) and @max_steps == old @max_steps
-
-  @done_room = max(@done_room, @done.size + @undone.size)
-  @undone = []
-  @graph.trim()
-  if is_mostly_spare(@done.size, @done_room) {
-    @done.shrink_to_fit()
-    @done_room = 0
-  }
-}
-
 // Takes back the open step's edits, for good. Whatever could be redone before them still can.
 pub fn History.cancel_step(edit self) {
   claim identical(@graph.state(), old @settled) and not @has_open_edits()
   claim @keeps_steps(old self)
 
   @graph.apply_for_good(replace(edit @open, []), @settled)
-  @graph.trim()
+  @graph.free_spare_memory()
 }
 
 // Takes back the latest closed step, and returns its label, or none if there's nothing to undo.
@@ -194,7 +178,7 @@ pub fn History.compact(edit self) -> Compaction fails Refused {
 
   @check_no_open_edits()
   @done = Deque()
-  @done_room = 0
+  @done_high_water = HighWater.new()
   @undone = []
   moved = @graph.compact()
   @settled = proof_only(@graph.state())

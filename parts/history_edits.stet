@@ -95,7 +95,7 @@ pub fn History.set_target(edit self, edge: Edge, target: Node) fails Refused {
 pub fn History.clear(edit self) {
   claim @graph.is_cleared(old @graph) and identical(@graph.state(), State.empty())
 
-  @graph.trim()  // Once they're in the step, the room of what was undone is out of reach.
+  @graph.free_spare_memory()
   @open.push(:restore_contents(Box.of(@graph.take_contents())))
 }
 

@@ -3,7 +3,7 @@
 part slot, gaps, moves, stock
 
 import ./gap_model { mark_of, marks_cross_gaps, split_undoes_join }
-import ./room { is_mostly_spare }
+import ./high_water { HighWater }
 
 // Every id gets a stamp of its own. One counter serves the whole arena, and not one for each slot,
 // so that slots can be given back without forgetting which ids they've had.
@@ -15,8 +15,7 @@ pub type Arena<T: Owned> {
   slots: List<Slot<T>>,
   vacant: List<Size>,
   pub readonly next_stamp: Int,
-  // The most slots that there have been since the last trim, as noted each time that one went.
-  room: Size = 0,
+  high_water: HighWater = HighWater.new(),
 }
   claim every slot in @slots {
     if slot.value is none { 0 <= slot.mark() < @slots.size } else { slot.stamp() < @next_stamp }
@@ -169,26 +168,24 @@ pub fn Arena.remove(edit self, id: Id) -> T {
   if not @vacant.is_empty() or id.slot != @slots.size - 1 { return @empty_and_join_gaps(id) }
 
   // This slot isn't kept, since the next value gets its number either way.
-  @room = max(@room, @slots.size)
+  @high_water.note(@slots.size)
   var last = @slots.pop() else never
   last.value.take() else never
 }
 
-pub fn Arena.needs_trim(self) -> Bool { is_mostly_spare(@slots.size, @room) }
+pub fn Arena.is_mostly_spare(self) -> Bool { @high_water.is_far_above(@slots.size) }
 
-// Gives back the memory of slots that have gone, if that's most of it.
-pub fn Arena.trim(edit self) {
-  claim @is_same_as(old self) and identical(@stock(), (old self).stock())
+// Gives back the memory of slots that have gone.
+pub fn Arena.shrink(edit self) {
+  claim @is_same_but_for_spare_memory(old self) and identical(@stock(), (old self).stock())
 
-  if not @needs_trim() { return }
   @slots.shrink_to_fit()
   @vacant.shrink_to_fit()
-  @room = 0
+  @high_water = HighWater.new()
 }
 
-// Whether two arenas differ in nothing but their spare room.
-pub spec fn Arena.is_same_as(self, other: Arena<T>) -> Bool {
-  identical(self, Arena { ..other, room: @room })
+pub spec fn Arena.is_same_but_for_spare_memory(self, other: Arena<T>) -> Bool {
+  identical(self, Arena { ..other, high_water: @high_water })
 }
 
 // Gives an id the value in a box, and returns that box with the one that it had.
@@ -223,10 +220,10 @@ pub fn Arena.restore_all(edit self, take earlier: Arena<T>) {
   claim identical(self, Arena { ..earlier, next_stamp: old @next_stamp })
   claim identical(@stock(), earlier.stock())
 
-  Arena { slots, vacant, room, .. } = take earlier
+  Arena { slots, vacant, high_water, .. } = take earlier
   @slots = slots
   @vacant = vacant
-  @room = room
+  @high_water = high_water
 }
 
 pub spec fn Arena.is_unchanged_apart_from(self, before: Arena<T>, changed: Size) -> Bool {

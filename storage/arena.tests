@@ -53,7 +53,7 @@ fn ids_of(numbers: Arena<Int>) -> List<Id> {
   ids
 }
 
-type Step = add | remove(u8) | trim
+type Step = add | remove(u8) | shrink
 
 test "an arena reuses its slots latest first, and lists those in use in order" (steps: List<Step>) {
   var numbers = Arena<Int>.new(), freed = List<Size>(), slot_count = 20
@@ -71,7 +71,7 @@ test "an arena reuses its slots latest first, and lists those in use in order" (
         _ = numbers.remove(id)
         freed.push(id.slot)
       }
-      :trim => numbers.trim()
+      :shrink => numbers.shrink()
     }
 
     expect ids_of(numbers) == ids.sorted()

@@ -10,7 +10,6 @@ must not panic
 part layout
 
 import ./arena { Moves, slot_limit }
-import ./room { is_mostly_spare }
 
 type Link { chain: Size, previous: Size?, next: Size? }
 
@@ -316,18 +315,19 @@ pub fn Chains.move_all(edit self, from: Size, to: Size) {
   }
 }
 
-// Gives back unused room, if there's far more than these counts of chains and members could need.
-pub fn Chains.trim(edit self, chain_count: Size, member_count: Size) {
+// Gives back the memory of the chains after the last one that has members, or of the links after
+// the last member's, or both.
+pub fn Chains.shrink(edit self, has_spare_chains: Bool, has_spare_links: Bool) {
   claim every member: Size { @chain_of(member) == (old self).chain_of(member) }
   claim every chain: Size { @members(chain) == (old self).members(chain) }
   claim @layout() == (old self).layout()
 
-  if is_mostly_spare(chain_count, @chains.size) {
+  if has_spare_chains {
     @chains.truncate((@chains.find_last_where(chain => chain.size > 0) else -1) + 1)
     @chains.shrink_to_fit()
   }
 
-  if is_mostly_spare(member_count, @links.size) {
+  if has_spare_links {
     @links.truncate((@links.find_last_where(link => link is not none) else -1) + 1)
     @links.shrink_to_fit()
   }

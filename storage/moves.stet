@@ -93,6 +93,6 @@ pub fn Arena.compact(edit self) -> Moves {
 
   @slots = slots
   @vacant = []
-  @room = 0
+  @high_water = HighWater.new()
   Moves { old_ids, new_slots, first_stamp }
 }

@@ -95,11 +95,16 @@ pub spec fn Graph.revives_nothing(self, before: Graph<N, E>) -> Bool {
     }
 }
 
-// Whether the graph differs in nothing but its spare room.
-pub spec fn Graph.is_same_as(self, before: Graph<N, E>) -> Bool {
+// Whether the graph differs in nothing but the memory that it holds and isn't using.
+pub spec fn Graph.is_same_but_for_spare_memory(self, before: Graph<N, E>) -> Bool {
   identical(@state(), before.state())
-    and @node_arena.is_same_as(before.node_arena)
-    and @edge_arena.is_same_as(before.edge_arena)
+    and @node_arena.is_same_but_for_spare_memory(before.node_arena)
+    and @edge_arena.is_same_but_for_spare_memory(before.edge_arena)
+}
+
+// The earlier name of that term, which users' claims may still have.
+pub spec fn Graph.is_same_as(self, before: Graph<N, E>) -> Bool {
+  @is_same_but_for_spare_memory(before)
 }
 
 // Whether no node, edge or slot is left, and each handle that worked is refused for good.
