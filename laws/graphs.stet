@@ -43,7 +43,8 @@ pub fn write_edge(edit graph: Sample, edge: Edge, value: Text) {
   graph.edge(edge) = value
 }
 
-pub type Change =
+// One call that edits a graph, with its arguments.
+pub type Call =
   | add_node(Text)
   | add_edge(Node, Node, Text)
   | write_node(Node, Text)
@@ -58,18 +59,18 @@ pub type Change =
   | compact
   | clear
 
-// If any change makes a handle stop working, no series of changes makes it work again.
-pub fn change_and_go_on(edit graph: Sample, first: Change, later: [Change]) -> ProofOnly<Bool> {
+// If any call makes a handle stop working, no series of calls makes it work again.
+pub fn call_and_go_on(edit graph: Sample, first: Call, later: [Call]) -> ProofOnly<Bool> {
   claim result
 
   spec before = graph
-  try_change(edit graph, first)
+  try_call(edit graph, first)
   spec between = graph
-  for change in later {
-    // The first change retired each handle that it stopped, and a retired handle stays retired.
+  for call in later {
+    // The first call retired each handle that it stopped, and a retired handle stays retired.
     invariant graph.revives_nothing(between)
 
-    try_change(edit graph, change)
+    try_call(edit graph, call)
   }
 
   proof_only(
@@ -82,7 +83,7 @@ pub fn change_and_go_on(edit graph: Sample, first: Change, later: [Change]) -> P
   )
 }
 
-fn try_change(edit graph: Sample, change: Change) {
+fn try_call(edit graph: Sample, call: Call) {
   claim graph.revives_nothing(old graph)
   claim every node: Node {
     if (old graph).has_node(node) { graph.has_node(node) or graph.has_retired_node(node) }
@@ -92,12 +93,12 @@ fn try_change(edit graph: Sample, change: Change) {
     if (old graph).has_edge(edge) { graph.has_edge(edge) or graph.has_retired_edge(edge) }
   }
 
-  claim if (old graph).has_no_gaps() and not removes(change) {
-    graph.has_no_gaps() and (change is :compact or adds_last(old graph, graph))
+  claim if (old graph).has_no_gaps() and not removes(call) {
+    graph.has_no_gaps() and (call is :compact or adds_last(old graph, graph))
   }
 
   {
-    match change {
+    match call {
       :add_node(value) => _ = graph.add_node(value)
       :add_edge(source, target, value) => _ = graph.add_edge(source, target, value)
       :write_node(node, value) => write_node(edit graph, node, value)
@@ -113,32 +114,30 @@ fn try_change(edit graph: Sample, change: Change) {
       :compact => _ = graph.compact()
       :clear => graph.clear()
     }
-  } catch _ {}  // A refused change counts too.
+  } catch _ {}  // A refused call counts too.
 }
 
 // After a clear, and until something is removed, whatever is added sorts after all that's there.
 // `list_graph` shows that it's then listed last, and no edit reorders the rest.
-pub fn clear_and_add(edit graph: Sample, earlier: [Change], last: Change) -> ProofOnly<Bool> {
-  proved require every change in earlier { not removes(change) }
+pub fn clear_and_add(edit graph: Sample, earlier: [Call], last: Call) -> ProofOnly<Bool> {
+  proved require every call in earlier { not removes(call) }
   proved require not removes(last) and last is not :compact
   claim result
 
   graph.clear()
-  for change in earlier {
+  for call in earlier {
     // With no empty slot to reuse, an addition gets a new one after all the others.
     invariant graph.has_no_gaps()
 
-    try_change(edit graph, change)
+    try_call(edit graph, call)
   }
 
   spec before = graph
-  try_change(edit graph, last)
+  try_call(edit graph, last)
   proof_only(adds_last(before, graph))
 }
 
-spec fn removes(change: Change) -> Bool {
-  change is :remove_node(_) | :remove_edge(_) | :merge(_, _)
-}
+spec fn removes(call: Call) -> Bool { call is :remove_node(_) | :remove_edge(_) | :merge(_, _) }
 
 // Whether each handle that's new sorts after each that worked before.
 spec fn adds_last(before: Sample, after: Sample) -> Bool {

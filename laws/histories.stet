@@ -4,24 +4,20 @@ part of proved
 
 type SampleHistory = History<Text, Text>
 
-pub type Action = make(Change) | close(Text) | cancel | undo | redo
+pub type Action = make(Call) | close(Text) | cancel | undo | redo
 
 // Whatever edits a step has, undoing it gives the graph from before them, and redoing it gives the
 // one from after. `reads_alike` says what that means for each read.
-pub fn undo_and_redo(
-  edit history: SampleHistory,
-  changes: [Change],
-  label: Text,
-) -> ProofOnly<Bool> {
+pub fn undo_and_redo(edit history: SampleHistory, calls: [Call], label: Text) -> ProofOnly<Bool> {
   proved require not history.has_open_edits() and history.max_steps > 0
-  proved require every change in changes { change is not :compact }
+  proved require every call in calls { call is not :compact }
   claim succeeds and result
 
   spec before = history.graph
-  for change in changes {
+  for call in calls {
     invariant identical(history.settled, before.state()) and history.max_steps > 0
 
-    try_action(edit history, :make(change))
+    try_action(edit history, :make(call))
   }
 
   if not history.has_open_edits() {
@@ -45,7 +41,7 @@ pub fn undo_and_redo(
 pub fn clear_history_and_add(
   edit history: SampleHistory,
   earlier: [Action],
-  last: Change,
+  last: Call,
 ) -> ProofOnly<Bool> {
   proved require every action in earlier { takes_nothing_out(action) }
   proved require not removes(last) and last is not :compact
@@ -66,7 +62,7 @@ pub fn clear_history_and_add(
 
 // Undo, redo and cancel can each remove something.
 spec fn takes_nothing_out(action: Action) -> Bool {
-  action is :close(_) or (action is :make(change) and not removes(change))
+  action is :close(_) or (action is :make(call) and not removes(call))
 }
 
 // Once a handle has worked, no addition gets it, whatever was edited, undone or cancelled since.
@@ -104,7 +100,7 @@ pub fn act_and_stop(take history: SampleHistory, actions: [Action]) -> Sample {
 
 fn try_action(edit history: SampleHistory, action: Action) {
   claim history.graph.remembers_issued(old history.graph)
-  claim if action is :make(change) and change is not :compact { history.keeps_steps(old history) }
+  claim if action is :make(call) and call is not :compact { history.keeps_steps(old history) }
 
   // Only undo, redo and cancel can make a refused handle work again.
   claim action is :undo | :redo | :cancel or history.graph.revives_nothing(old history.graph)

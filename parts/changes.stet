@@ -69,15 +69,18 @@ inline fn Graph.apply(edit self, edit change: Change<N, E>) {
   claim identical(@state(), (old self).state().after(old change)) and @remembers_issued(old self)
   claim @state().goes_to(change, (old self).state()) and @has_issued(change)
 
+  // Moving the change's value out has to leave some change behind, until its opposite is written
+  // below. That's `:clear` only because it holds nothing, and it's never made.
   match take replace(edit change, :clear) {
     :restore_node(removed) =>
       change = :remove_node(Node { id: @node_arena.restore(take removed.value) })
-    :remove_node(node) => change = :restore_node(boxed(node.id, @node_arena.remove(node.id)))
+    :remove_node(node) =>
+      change = :restore_node(removal_record(node.id, @node_arena.remove(node.id)))
     :restore_edge(removed, source, target) =>
       change = :remove_edge(@put_edge_back(removed, source, target))
     :remove_edge(edge) => {
       (value, source, target) = @take_edge_out(edge)
-      change = :restore_edge(boxed(edge.id, value), source, target)
+      change = :restore_edge(removal_record(edge.id, value), source, target)
     }
     :set_node_value(node, value) =>
       change = :set_node_value(node, @node_arena.exchange(node.id, value))
@@ -85,11 +88,11 @@ inline fn Graph.apply(edit self, edit change: Change<N, E>) {
       change = :set_edge_value(edge, @edge_arena.exchange(edge.id, value))
     :move_source(edge, place) => {
       proof chains.place_is_there(@by_source, edge.id.slot, place)
-      change = :move_source(edge, @by_source.relocate(edge.id.slot, place))
+      change = :move_source(edge, @by_source.exchange_place(edge.id.slot, place))
     }
     :move_target(edge, place) => {
       proof chains.place_is_there(@by_target, edge.id.slot, place)
-      change = :move_target(edge, @by_target.relocate(edge.id.slot, place))
+      change = :move_target(edge, @by_target.exchange_place(edge.id.slot, place))
     }
     :restore_contents(contents) => {
       @put_contents_back(take contents.value)
@@ -99,7 +102,8 @@ inline fn Graph.apply(edit self, edit change: Change<N, E>) {
   }
 }
 
-fn boxed<T: Owned>(id: Id, take value: T) -> Box<Removed<T>> {
+// Records what was removed, so that a change can restore it under the same handle.
+fn removal_record<T: Owned>(id: Id, take value: T) -> Box<Removed<T>> {
   Box.of(Removed { stamp: id.stamp, item: value })
 }
 

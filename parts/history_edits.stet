@@ -63,7 +63,7 @@ pub inline fn History.remove_edge(edit self, edge: Edge) -> E fails Refused {
 
   @graph.check_edge(edge)
   (value, source, target) = @graph.take_edge_out(edge)
-  @open.push(:restore_edge(boxed(edge.id, value), source, target))
+  @open.push(:restore_edge(removal_record(edge.id, value), source, target))
   value
 }
 
@@ -183,7 +183,7 @@ fn History.remove_bare_node(edit self, node: Node) -> N {
   claim @graph.keeps_every_edge(old @graph)
 
   value = @graph.node_arena.remove(node.id)
-  @open.push(:restore_node(boxed(node.id, value)))
+  @open.push(:restore_node(removal_record(node.id, value)))
   value
 }
 

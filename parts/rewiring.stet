@@ -16,7 +16,7 @@ pub fn Graph.set_source(edit self, edge: Edge, source: Node) fails Refused {
 
   @check_edge(edge)
   @check_node(source)
-  @by_source.move_to(source.id.slot, edge.id.slot)
+  @by_source.move_to_end(source.id.slot, edge.id.slot)
 }
 
 // Makes an edge arrive at another node.
@@ -30,7 +30,7 @@ pub fn Graph.set_target(edit self, edge: Edge, target: Node) fails Refused {
 
   @check_edge(edge)
   @check_node(target)
-  @by_target.move_to(target.id.slot, edge.id.slot)
+  @by_target.move_to_end(target.id.slot, edge.id.slot)
 }
 
 // Moves every edge of `absorbed` to `kept`, then removes `absorbed` and returns its value. Edges
@@ -112,7 +112,7 @@ fn move_ends(edit ends: Chains, edges: [Edge], node: Node) {
     invariant if is_split { hands_over(old ends, ends, edges[..done], node.id.slot) }
 
     spec between = ends
-    ends.move_to(node.id.slot, edge.id.slot)
+    ends.move_to_end(node.id.slot, edge.id.slot)
     prove if is_split {
       hands_over(old ends, ends, edges[..done] + [edge], node.id.slot)
     } by {

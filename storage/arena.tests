@@ -53,13 +53,13 @@ fn ids_of(numbers: Arena<Int>) -> List<Id> {
   ids
 }
 
-type Step = add | remove(u8) | shrink
+type Call = add | remove(u8) | shrink
 
-test "an arena reuses its slots latest first, and lists those in use in order" (steps: List<Step>) {
+test "an arena reuses its slots latest first, and lists those in use in order" (calls: List<Call>) {
   var numbers = Arena<Int>.new(), freed = List<Size>(), slot_count = 20
   var ids: List<Id> = List.filled_by(slot_count, n => numbers.add(n))
-  for step in steps {
-    match step {
+  for call in calls {
+    match call {
       :add => {
         id = numbers.add(0)
         expect id.slot == (freed.pop() else slot_count)

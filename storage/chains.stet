@@ -235,7 +235,7 @@ pub fn Chains.insert(edit self, member: Size, place: Place) {
 }
 
 // Moves a member to any place, and returns the one that it left.
-pub fn Chains.relocate(edit self, member: Size, place: Place) -> Place {
+pub fn Chains.exchange_place(edit self, member: Size, place: Place) -> Place {
   require @chain_of(member) is not none
   require if place.previous is some(previous) {
     previous != member and @chain_of(previous) == place.chain
@@ -272,7 +272,7 @@ spec fn inserted(members: [Size], member: Size, previous: Size?) -> List<Size> {
 }
 
 // Moves a member to the end of another chain. If it's in that chain already, it keeps its place.
-pub fn Chains.move_to(edit self, chain: Size, member: Size) {
+pub fn Chains.move_to_end(edit self, chain: Size, member: Size) {
   require @chain_of(member) is not none
   claim @chain_of(member) == chain
   claim every other: Size {

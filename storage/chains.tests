@@ -1,10 +1,10 @@
 type Number = Int where 0 <= it < 5
-type Step = push(Number, Number) | insert(Number, Number, Number) | remove(Number)
+type Call = push(Number, Number) | insert(Number, Number, Number) | remove(Number)
 
-test "chains behave like plain lists" (steps: List<Step>) {
+test "chains behave like plain lists" (calls: List<Call>) {
   var chains = Chains.new(), lists = List.filled(5, List<Size>())
-  for step in steps {
-    match step {
+  for call in calls {
+    match call {
       :push(chain, member) => if not lists.any(list => list.has(member)) {
         chains.push(chain, member)
         lists[chain].push(member)

@@ -38,13 +38,13 @@ test "a copy refuses what was removed before it was made, even once it reuses th
 
 test "a graph and its copy each agree with their own plain one as they go apart" (seed: u64) {
   var original = Trial {}, rng = random.new(seed)
-  for _ in 0..40 { original.apply(model.random_step(edit rng)) }
+  for _ in 0..40 { original.apply(model.random_call(edit rng)) }
 
   var copied = copy original
   for _ in 0..3 {
-    for _ in 0..10 { original.apply(model.random_step(edit rng)) }
+    for _ in 0..10 { original.apply(model.random_call(edit rng)) }
     copied.expect_agreement()
-    for _ in 0..10 { copied.apply(model.random_step(edit rng)) }
+    for _ in 0..10 { copied.apply(model.random_call(edit rng)) }
     original.expect_agreement()
   }
 

@@ -1,11 +1,11 @@
-// Runs a history beside a slow one that's written from the ticket, and undoes by keeping a copy of
-// the slow graph from before and after each step.
+// Runs a history beside a slow one that's written from the rules in README.md, and undoes by
+// keeping a copy of the slow graph from before and after each step.
 
 import random
 import stablegraph { Edge, Graph, History, Node, Refused }
-import ./model { PlainEdge, Step, Trial }
+import ./model { Call, PlainEdge, Trial }
 
-type Action = make(Step) | close | cancel | undo | redo | restart
+type Action = make(Call) | close | cancel | undo | redo | restart
 type Limit = Int where 0 <= it <= 6
 
 data Picture { nodes: Map<Node, Int>, edges: Map<Edge, PlainEdge>, has_removed: Bool }
@@ -41,10 +41,10 @@ fn Session.go_to(edit self, picture: Picture) {
 fn Session.act(edit self, action: Action) {
   match action {
     :make(:compact) => @compact()
-    :make(step) => {
+    :make(call) => {
       before = @picture()
-      if @try_edit(step) == true and @opened_at is none { @opened_at = before }
-      @trial.apply(step)
+      if @try_edit(call) == true and @opened_at is none { @opened_at = before }
+      @trial.apply(call)
     }
     :close => @close()
     :cancel => {
@@ -118,12 +118,12 @@ fn Session.compact(edit self) {
 
 // Makes the edit that the trial is about to, and expects the answer that a plain graph gives. It
 // returns whether the edit was accepted, or none if there were no handles to try it on.
-fn Session.try_edit(edit self, step: Step) -> Bool? {
+fn Session.try_edit(edit self, call: Call) -> Bool? {
   var plain = copy @history.graph
   edit history = @history
   trial = @trial
   value = trial.clock + 1
-  match step {
+  match call {
     :add_node => agree(() => plain.add_node(value), () => history.add_node(value))
     :add_edge(first, second) => {
       (from, to) = (try trial.node(first), try trial.node(second))
@@ -199,7 +199,7 @@ test "a history agrees with the slow one after each action" (limit: Limit, actio
 
 // Generated actions seldom build up many steps, or go far back through them. These do.
 fn random_actions(edit rng: random.Rng) -> List<Action> {
-  edits = List.filled_by(1 + rng.below(4), _ => Action.make(model.random_step(edit rng)))
+  edits = List.filled_by(1 + rng.below(4), _ => Action.make(model.random_call(edit rng)))
   match rng.below(20) {
     0..=3 => List.filled(1 + rng.below(5), Action.undo)
     4..=6 => List.filled(1 + rng.below(5), Action.redo)

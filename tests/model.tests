@@ -1,4 +1,4 @@
-// A slow, plain graph that's written from the spec, and the steps that run on it and the real one.
+// A slow, plain graph that's written from the spec, and the calls that run on it and the real one.
 
 import random
 import stablegraph { Arrow, Edge, Graph, Node, Refused, Subdivision }
@@ -23,7 +23,8 @@ pub data Trial {
 // Chooses a handle. One pick in eight is from all that were ever issued, and so is often stale.
 pub type Pick = u8
 
-pub type Step =
+// One call that edits a graph, with picks for its handles.
+pub type Call =
   | add_node
   | add_edge(Pick, Pick)
   | remove_node(Pick)
@@ -37,8 +38,8 @@ pub type Step =
   | compact
   | clear
 
-pub fn Trial.apply(edit self, step: Step) {
-  match step {
+pub fn Trial.apply(edit self, call: Call) {
+  match call {
     :add_node => @add_node()
     :add_edge(source, target) => @add_edge(@node(source) else return, @node(target) else return)
     :remove_node(node) => @remove_node(@node(node) else return)
@@ -57,8 +58,8 @@ pub fn Trial.apply(edit self, step: Step) {
   }
 }
 
-// Generated lists of steps are short, and remove as often as they add. These let a graph grow.
-pub fn random_step(edit rng: random.Rng) -> Step {
+// Generated lists of calls are short, and remove as often as they add. These let a graph grow.
+pub fn random_call(edit rng: random.Rng) -> Call {
   first = u8(rng.below(256))
   second = u8(rng.below(256))
   match rng.below(24) {

@@ -24,7 +24,7 @@ fn Picture.keep_nodes(edit self, keep: fn(Node) -> Bool) {
 
 test "a stack of views shows what plain lists do" (seed: u64, layers: Layers) {
   var trial = Trial {}, rng = random.new(seed)
-  for _ in 0..60 { trial.apply(model.random_step(edit rng)) }
+  for _ in 0..60 { trial.apply(model.random_call(edit rng)) }
 
   var view = trial.graph.view()
   var picture = Picture {
