@@ -159,7 +159,7 @@ fn main() {
 ```
 
 ## Costs
-**A graph.** A lookup, a count, and adding, moving, subdividing or removing an edge take constant time (amortized where something is added), however many edges a node has. Removing, merging or splitting a node takes time for each edge that it removes or moves. Getting the first or the next node or edge takes constant time however many were removed, so you can use a graph as a worklist: taking a million nodes in turn takes about 15 ms (test/worklist.stet). What you remove leaves an empty slot until something reuses it, and `compact` and `clear` visit every slot.
+**A graph.** A lookup, a count, and adding, moving, subdividing or removing an edge take constant time (amortized where something is added), however many edges a node has. Removing, merging or splitting a node takes time for each edge that it removes or moves. Getting the first or the next node or edge takes constant time however many were removed, so you can use a graph as a worklist: taking a million nodes in turn takes about 15 ms (test/taking_the_first_item.stet). What you remove leaves an empty slot until something reuses it, and `compact` and `clear` visit every slot.
 
 **A view** copies nothing of the graph. It keeps a bit for each slot up to the highest that it hides, for nodes and for edges. Its lists also take time for each hidden thing that they step over, and its counts are counted on each call.
 
@@ -176,7 +176,7 @@ So making a new view for each node is quadratic, at 64 slots to a step. Hiding e
 
 An addition that's taken back leaves no slot behind. Once it can't be redone, because you cancelled it, closed another step or stopped the history, its memory is given back too, unless the graph had grown to no more than about twice its slots. That moves what's left, which is less than what went, and changes no handle or step.
 
-A random graph of a million edges takes about half a second to build, and about 200 MB at the peak of test/scale.stet. The first `stet add` on a machine takes about 70 seconds, since it runs the package's proofs.
+A random graph of a million edges takes about half a second to build, and about 200 MB at the peak of test/graph_scale.stet. The first `stet add` on a machine takes about 70 seconds, since it runs the package's proofs.
 
 ## What's proved
 - In a plain graph, once a handle has stopped working, no series of edits makes it work again, including those that reuse its slot, or compact or clear the graph.

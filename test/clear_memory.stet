@@ -2,12 +2,10 @@
 // the peak would grow with each one.
 
 import stablegraph { Graph }
-import ./measuring { peak_bytes }
+import ./measuring { check, peak_bytes }
 
 const graph_count = 20
 const edge_count = 200_000
-
-data PeakGrew { after_one: Int, after_all: Int }
 
 fn fill_and_clear(edit graph: Graph<Int, Int>) {
   var last = graph.add_node(0)
@@ -28,5 +26,5 @@ fn main() {
   after_all = peak_bytes()
 
   Console.print("{after_one >> 20} MB for one graph, and {after_all >> 20} MB for {graphs.size}")
-  if after_all > 2 * after_one { fail PeakGrew { after_one, after_all } }
+  check(after_all <= 2 * after_one, "the peak is at most twice as high")
 }
