@@ -4,14 +4,8 @@
 # takes over a minute on a new machine, so run it by hand from the project's top.
 set -eu
 
-package=$PWD
-program=$(mktemp -d)
-trap 'rm -rf "$program"' EXIT
-cd "$program"
-stet new . tool empty
-
-stet add "$package" local/stablegraph > added.txt 2>&1 || { cat added.txt; exit 1; }
-if grep -E 'panic|may not terminate' added.txt; then exit 1; fi
+. slow/shared.sh
+start_program
 
 cat > src/main.stet <<'END'
 must not panic
@@ -44,6 +38,4 @@ fn main() {
 }
 END
 
-stet prove
-stet run src/main.stet > printed.txt
-printf 'east\n2 stations, 1 track\neast\n0 stations\n' | diff - printed.txt
+prove_and_expect east '2 stations, 1 track' east '0 stations'

@@ -3,14 +3,8 @@
 # never to panic or hang. It takes over a minute, so run it by hand from the project's top.
 set -eu
 
-package=$PWD
-program=$(mktemp -d)
-trap 'rm -rf "$program"' EXIT
-cd "$program"
-stet new . tool empty
-
-stet add "$package" local/stablegraph > added.txt 2>&1 || { cat added.txt; exit 1; }
-if grep -E 'panic|may not terminate' added.txt; then exit 1; fi
+. slow/shared.sh
+start_program
 
 cat > src/main.stet <<'END'
 must not panic
@@ -47,6 +41,4 @@ fn main() {
 }
 END
 
-stet prove
-stet run src/main.stet > printed.txt
-printf '4 km\nDraw\nMove\n1 station\n' | diff - printed.txt
+prove_and_expect '4 km' Draw Move '1 station'
