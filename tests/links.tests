@@ -2,16 +2,18 @@
 
 import stablegraph { Compaction, Graph, History, Node }
 
+// From here to the end of `Editor.compact` is README.md's example. test/readme.sh keeps them alike.
 data Part { name: Text, link: Node? = none }
 data Pipe { link: Node? }
 type Editor { diagram: History<Part, Pipe> }
 
-// This is the method that README.md shows.
+// Returns the table, for the handles that are kept outside the graph.
 fn Editor.compact(edit self) -> Compaction {
-  moved = @diagram.compact()
+  moved = @diagram.compact()  // If there are open edits, this fails and nothing changes.
   for node in @diagram.graph.nodes().list() {
     part = @diagram.graph.node(node)
     if part.link is some(link) {
+      // A link to something that was removed becomes none.
       @diagram.set_node_value(node, Part { ..part, link: moved.node(link) })
     }
   }
@@ -22,7 +24,7 @@ fn Editor.compact(edit self) -> Compaction {
     }
   }
 
-  limit = @diagram.max_steps
+  limit = @diagram.max_steps  // Read this first, so that the next line doesn't copy the graph.
   @diagram = History.start(@diagram.stop(), limit)
   moved
 }
