@@ -1,9 +1,14 @@
 # stablegraph
-An editable directed multigraph for Stet programs, such as a diagram editor or a network model. Nodes and edges carry your own values, and loops and parallel edges are allowed. Each gets a small handle that you can copy, sort or use as a Map's key, and that keeps working while the graph is edited. Once the thing is removed, its handle is refused for good, unless you keep a history and undo that.
+This package keeps a graph for a Stet program that edits one, such as a diagram editor or a network model. The edges have a direction, and loops and parallel edges are allowed. Each node and edge carries a value of your own. You can merge and split nodes, look at the graph reversed or with parts hidden, and undo and redo your edits.
 
-Add it to your project, where DIR is this folder:
+When you add a node or an edge, you get a *handle*, which is a small token that names it. You can copy a handle, sort it or use it as a Map's key, and it keeps working while the graph is edited. Once the thing is removed, its handle is *stale*: it's refused for good, unless you keep a history and undo the removal.
+
+## Getting started
+Add the package to your project, where DIR is this folder. The first time on a machine takes about 70 seconds, since it runs the package's proofs.
 
     stet add DIR local/stablegraph
+
+This program builds a small road map, edits it and reads it. The comments show what it prints.
 
 ```stet
 import local/stablegraph { Graph }
@@ -33,6 +38,8 @@ demo/main.stet is a longer example, with a search that works on any view.
 
 ## Calls
 A call that's given a stale handle fails with a `Refused`, and changes nothing. `has_node` and `has_edge` test a handle without failing.
+
+A graph keeps each node and each edge in a numbered place, called a *slot*. Removing something leaves its slot empty until a later addition reuses it, under a new handle. Handles sort by their slots, and `nodes()` and `edges()` go in that order, so after a removal it may not be the order of adding.
 
 | To edit a `Graph<N, E>` | What it does |
 |-|-|
@@ -159,50 +166,113 @@ fn main() {
 ```
 
 ## Costs
-**A graph.** A lookup, a count, and adding, moving, subdividing or removing an edge take constant time (amortized where something is added), however many edges a node has. Removing, merging or splitting a node takes time for each edge that it removes or moves. Getting the first or the next node or edge takes constant time however many were removed, so you can use a graph as a worklist: taking a million nodes in turn takes about 15 ms (test/taking_the_first_item.stet). What you remove leaves an empty slot until something reuses it, and `compact` and `clear` visit every slot.
+- Small edits and lookups take constant time, however large the graph is and however many edges a node has.
+- A view copies nothing of the graph.
+- Undo and redo take time and memory only for what the step touched.
 
-**A view** copies nothing of the graph. It keeps a bit for each slot up to the highest that it hides, for nodes and for edges. Its lists also take time for each hidden thing that they step over, and its counts are counted on each call.
+For scale, a random graph of a million edges takes about half a second to build, and test/graph_scale.stet, which goes on to edit it, peaks at about 200 MB. All of the costs here are measured, and not proved.
 
-| To make a view | It takes |
+### A graph
+| Call | What it takes |
+|-|-|
+| A lookup or a count | Constant time. |
+| Adding, moving, subdividing or removing an edge | Constant time, on average where something is added. |
+| Removing, merging or splitting a node | Time for each edge that it removes or moves. |
+| Getting the first or the next node or edge | Constant time, however many were removed. |
+| `compact` and `clear` | Time for every slot, empty or not. |
+
+So you can use a graph as a worklist. Taking the first of a million nodes until none is left takes about 15 ms (test/taking_the_first_item.stet). An empty slot keeps its memory until it's reused, or you compact or clear the graph.
+
+### A view
+A view keeps one bit for each slot up to the highest that it hides, for nodes and for edges. Its lists take extra time for each hidden thing that they step over, and it works out its counts on each call. Reading a view takes no longer for the number of views that it was stacked on.
+
+| To make a view | What it takes |
 |-|-|
 | `graph.view()`, `reversed()` | Constant time. |
 | `without_nodes`, `without_edges` | Time for each handle, and to make room for the bits up to the highest slot among them, even if there's only one. |
 | `filter_nodes`, `filter_edges` | Time for every slot, empty or not, and one test for each thing that's shown. |
 | Any of those on a view that you go on using | Also the time to copy that view's bits. If you don't use it again, as in `view = view.without_nodes([node])`, they're handed on. |
 
-So making a new view for each node is quadratic, at 64 slots to a step. Hiding each node in a view of its own takes about 0.03 s for 200,000 nodes and 1.6 s for a million, and far longer as JavaScript. Reading a view takes no longer for the number of views that it was stacked on.
+**Making a new view for each node takes quadratic time,** though the bits are handled 64 at a time. Hiding each node in a view of its own takes about 0.03 s for 200,000 nodes and 1.6 s for a million, and far longer as JavaScript.
 
-**A history** keeps a record of 48 bytes for each node or edge that an edit adds, removes or gives a new value, and for each end that it moves. A value that went out of the graph is kept in an allocation of its own, so a step pays for a value's size only where it keeps one. Recording, undoing, redoing and cancelling take time for just those (amortized), whatever the size of the graph, a node's degree or the other values. Each edit counts, so a step that sets one value 500 times keeps 500 values. A `clear` moves the graph's contents into the step, and their memory stays there until the step is forgotten or undone. A forgotten step releases what it kept. Beside a million parallel edges, removing one and undoing that 100,000 times takes about 10 ms (test/history_scale.stet).
+### A history
+A history keeps a record of 48 bytes for each node or edge that an edit adds, removes or gives a new value, and for each end that it moves. Recording, undoing, redoing and cancelling take time for just those records, on average. The size of the graph, a node's degree and the other values make no difference. Beside a million parallel edges, removing one and undoing that 100,000 times takes about 10 ms (test/history_scale.stet).
 
-An addition that's taken back leaves no slot behind. Once it can't be redone, because you cancelled it, closed another step or stopped the history, its memory is given back too, unless the graph had grown to no more than about twice its slots. That moves what's left, which is less than what went, and changes no handle or step.
-
-A random graph of a million edges takes about half a second to build, and about 200 MB at the peak of test/graph_scale.stet. The first `stet add` on a machine takes about 70 seconds, since it runs the package's proofs.
+- A value that went out of the graph is kept in an allocation of its own, so a step pays for a value's size only where it keeps one.
+- Each edit counts, so a step that sets one value 500 times keeps 500 values.
+- A `clear` moves the graph's contents into the step, and their memory stays there until the step is forgotten or undone.
+- A forgotten step releases what it kept.
+- An addition that's taken back leaves no slot behind. Its memory is given back once it can't be redone, because you cancelled it, closed another step or stopped the history. That moves what's left, which is less than what went, and changes no handle or step. The memory is kept if the graph had grown to no more than about twice its slots.
 
 ## What's proved
-- In a plain graph, once a handle has stopped working, no series of edits makes it work again, including those that reuse its slot, or compact or clear the graph.
-- Every edge has both of its ends in the graph. It comes exactly once among its source's outgoing edges and once among its target's incoming ones, and those lists have nothing else.
-- Each edit adds, removes and moves just what the table above says, and every other handle keeps its value and its ends. An edit is refused exactly when it's given a stale handle, merges a node with itself, or splits off an edge that isn't at that side of the node. It then changes nothing.
+The compiler proves these main promises, for any graph and any series of calls:
+1. **A stale handle stays refused,** even after its slot is reused or the graph is compacted or cleared. Only undo, redo and cancel can make it work again.
+2. **The edges and the nodes' lists always agree.** Every edge has both of its ends in the graph. It comes exactly once among its source's outgoing edges and once among its target's incoming ones, and those lists have nothing else.
+3. **Each edit does just what the tables above say,** and a refused call changes nothing.
+4. **A view that hides a node also hides its edges,** and shows everything that it wasn't told to hide.
+5. **Undo and redo are exact.** Undo and cancel leave the graph as it was before the step, and redo as it was after, with the same handles, values and ends, and every list in the same order.
+6. **No call panics or runs forever,** and every list comes to an end. So a program that says `must not panic` and `must terminate` can use the package.
+
+### Where the proofs stop
+- They're about one graph and the calls above. A handle from another graph may be accepted, and name something else. Assigning a copy or a new graph or history to its variable can make a stale handle work again.
+- A call stops the program if memory runs out, or if a graph has issued 2^63 handles of one kind, which takes centuries. For that second case, `stet needs` lists the opt-out `out_of_memory` in your program. No other rule rests on a check at run time.
+- Your own code can still panic or hang inside a call, in a filter's test or a value's cleanup.
+- They're checked for the value types that this folder uses, such as Text and Int, and for filters whose answer depends only on what they're given.
+
+### Also proved, of graphs and views
+- After an edit, every handle that the edit wasn't about keeps its value and its ends.
+- An edit is refused exactly when it's given a stale handle, merges a node with itself, or splits off an edge that isn't at that side of the node.
 - A refusal names a handle that the call was given, and what it says of that handle is true. A view calls a stale handle unknown, and never hidden.
-- A view that hides a node also hides its edges. It shows everything that it wasn't told to hide, and its lists give each thing that it shows once, pointing the way that it should. `reversed()` flips its `is_reversed`, and hiding or filtering leaves that alone.
-- The table from `compact` has just the handles that worked, and each leads to the same value and the same ends. No old handle works afterward.
 - Every count and degree, of a graph or a view, is the length of the matching list.
 - A node's edges stay in the order that they were attached. A new or moved end goes last: in its old order for a merge, and in the order given for a split. No edit reorders the others.
-- `nodes()` and `edges()` go in the order that their handles sort, which after a removal may not be the order of adding. Compacting keeps the order of every list, and a view's lists are the graph's without what it hides.
+- `nodes()` and `edges()` go in the order that their handles sort.
+- A view's lists are the graph's without what it hides. They give each thing once, pointing the way that it should. `reversed()` flips `is_reversed`, and hiding or filtering leaves that alone.
+- The table from `compact` has just the handles that worked, and each leads to the same value and the same ends. No old handle works afterward, and every list keeps its order.
 - `clear` is never refused, and leaves no node, edge or slot. From then until you remove something or merge two nodes, each node or edge that you add is listed last.
-- No call panics or runs forever, and every list comes to an end. So a program that says `must not panic` and `must terminate` can use the package.
 
-With a history:
-- Undo and cancel leave the graph exactly as it was before the step, and redo exactly as it was after: the same handles, values and ends, and every list in the same order. It also has as many slots as it had then.
-- Only undo, redo and cancel make a refused handle work again, and nothing that you add gets a handle that was issued before. A handle that's refused when you stop the history stays refused.
-- Each edit is refused in the same cases as in a plain graph, and otherwise has the effects and the order that are proved above, and joins the open step. Compacting gives the same graph and the same table. A refused call changes neither the graph nor the steps.
-- `clear` is an edit like any other, so it's undone, redone and cancelled exactly. What you add after it is listed last, as in a plain graph. That order is proved up to the next undo, redo or cancel, and only tested beyond it. Taking the clear back also brings back the old empty slots, which additions then reuse.
-- Starting, stopping and closing a step don't change the graph, apart from freeing spare memory. Closing, undoing, redoing, cancelling and compacting keep just the steps and labels that the table says, and never more than the limit.
-- The rules above on ends, lists, counts and views still hold after every call, and no call panics or runs forever.
+### Also proved, of histories
+- Each edit is refused in the same cases as in a plain graph. Otherwise it has the same effects and order, and joins the open step. A refused call changes neither the graph nor the steps.
+- Nothing that you add gets a handle that was issued before. A handle that's refused when you stop the history stays refused.
+- After an undo, a redo or a cancel, the graph has as many slots as it had at that point before.
+- `clear` is an edit like any other, so it's undone, redone and cancelled exactly. Taking it back also brings back the old empty slots, which additions then reuse. What you add after a clear is listed last, as in a plain graph, but that's only proved up to the next undo, redo or cancel.
+- Compacting gives the same graph and the same table as it does without a history.
+- Starting, stopping and closing a step don't change the graph, apart from freeing spare memory.
+- Closing, undoing, redoing, cancelling and compacting keep just the steps and labels that the table says, and never more than the limit.
+- The rules above on ends, lists, counts and views still hold after every call.
 
-**Where the proofs stop:**
-- They're about one graph and the calls above. A handle from another graph may be accepted, and name something else. Assigning a copy or a new graph or history to its variable can make a stale handle work again.
-- A call stops the program if memory runs out, or if a graph has issued 2^63 handles of one kind, which takes centuries. For that second case, `stet needs` lists the opt-out `out_of_memory` in your program.
-- Your own code can still panic or hang inside a call, in a filter's test or a value's cleanup.
-- They're checked for the value types that this folder uses, such as Text and Int, and for filters whose answer depends only on what they're given. proved.stet has those that take several calls to state.
+## What's only tested
+- Which reason a call gives when it has several.
+- How handles and refusals print.
+- That a filter's test runs just once for each thing that's shown.
+- The order of what you add after a clear, once there has been an undo, a redo or a cancel.
+- Copies of a graph or a history.
+- That the compiler refuses an edit through a history's `graph`.
+- Values of other types, including ones that can't be copied or have a cleanup.
+- The examples above, and the way to translate the handles in values.
+- Time and memory. Scripts check that memory is given back after a `clear` and after additions that are taken back, that listing takes no time for what was removed, and that a step costs nothing for values that it didn't touch.
 
-**Only tested:** which reason a call gives when it has several, how handles and refusals print, that a filter's test runs just once for each thing that's shown, copies of a graph or a history, that the compiler refuses an edit through a history's `graph`, and values of other types, including ones that can't be copied or have a cleanup. Most tests also run as JavaScript. The examples above are run, and the way to translate handles in values is tested. The costs are only measured, and so is the memory that's given back. Scripts in test/ check that for `clear` and for additions that are taken back, and also that listing takes no time for what was removed, and that a step costs nothing for values that it didn't touch. No rule rests on a check at run time, apart from that limit on handles.
+Most of the tests also run as JavaScript.
+
+## Working on the package
+| Where | What's there |
+|-|-|
+| stablegraph.stet, handles.stet | The graph with its basic edits, and the handles and refusals. Start here. |
+| parts/ | The rest of the calls: listing, rewiring, compacting, views and histories. parts/memory.stet says when memory goes back. |
+| storage/ | The slots that hold the values, the chains that hold each node's edges, and the proofs' models of both. |
+| terms/ | The terms that the claims are written in. Your own claims can use the public ones. terms/edits.stet says what each edit does. |
+| lemmas/ | The facts that the proofs need along the way. |
+| proved.stet, laws/ | The promises that take several calls to state. |
+| proofs/ | Proofs that took a long search, which `stet prove` saves here. |
+| tests/ and the other .tests files | The tests, some of which compare the package with a slow, plain model. |
+| test/ | Scripts that check time, memory, the examples above, misuse and JavaScript. |
+| slow/ | Two checks that a new program can add the package, and promise never to panic or hang. |
+| demo/ | A longer example. |
+
+Run the checks from this folder. The first two have to pass before a change lands. They don't include the last two, which can take over a minute each, so run those by hand after you change the code or its claims.
+
+    stet prove --thorough
+    stet test --thorough --scripts
+    sh slow/import.sh
+    sh slow/import_history.sh
+
+NOTES.md lists the rules that must always hold.
