@@ -30,7 +30,6 @@ proof fn lists_stay_apart<N: Owned, E: Owned>(graph: Graph<N, E>, side: Side, no
   } by {
     lists_follow_ends(graph, side, node)
     lists_follow_ends(graph, side, other)
-    if other != node { has_none_of(graph.edges_at(side, other), edges) }
   }
 }
 

@@ -13,13 +13,7 @@ proof fn filtered_twice<T: Exact>(
   claim identical(items.filter(first).filter(second), items.filter(both))
 }
 
-// Leaving out edges that a list doesn't have changes nothing.
-proof fn has_none_of(edges: [Edge], others: [Edge]) {
-  require every edge: Edge { not (edges.has(edge) and others.has(edge)) }
-  claim edges.filter(edge => not others.has(edge)) == edges
-}
-
-// Nor does leaving out the repeats of a list that has none.
+// Leaving out the repeats of a list that has none changes nothing.
 proof fn has_no_repeats(edges: [Edge]) {
   require edges.all_distinct(edge => edge)
   claim without_repeats(edges) == edges

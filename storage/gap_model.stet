@@ -75,5 +75,7 @@ pub proof fn split_undoes_join(vacant: [Size], emptied: Size, mark: Int) {
 
   // The marks give back the very ends that the join found.
   prove start == (mark_of(earlier, emptied - 1) else emptied)
+
+  // That goes for the far end too.
   prove end == (mark_of(earlier, emptied + 1) else emptied)
 }
